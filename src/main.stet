@@ -1,0 +1,39 @@
+// hold-the-arch-up
+//
+// Runs the game on the terminal until the player quits.
+import cli
+import io
+import screen_io { ScreenIo }
+import terminal
+import extra/term_ui as ui
+import ./view
+
+// A game: move sandbags about a stone bridge, to keep its line of thrust inside the stones.
+data Options is cli.Cli {}
+
+// How long the program has to finish after a signal such as SIGTERM.
+const time_to_stop = 5s
+
+// Takes over the terminal, runs the view until it ends, and then puts the terminal back.
+fn run_on_screen() -> ui.Ending {
+  var state = 0
+  (ending, received) = terminal.full_screen(time_to_stop, screen => with ScreenIo = screen.io() {
+    ui.run(edit state, (edit _draft, edit provider) => with ui.View = edit provider { view.show() })
+  })
+
+  // If a signal stopped the program, it exits by that signal once main has returned.
+  if received is some(signal) { Signals.exit_with_signal(signal) }
+  ending
+}
+
+fn main() -> u8 {
+  _ = cli.read<Options>("hold-the-arch-up") catch e { return cli.report(e) }
+  ending = run_on_screen() catch e {
+    return io.report(1, "hold-the-arch-up: can't use the terminal: {e}")
+  }
+
+  match ending {
+    :quit => 0
+    :interrupted => 130  // as a shell reports Ctrl-C
+  }
+}
