@@ -1,0 +1,90 @@
+// The shape of the arch, and the line of thrust that a set of loads sends through it.
+//
+// Places along the bridge are columns, from 0 on the left bank to `span` on the right. Heights are
+// in millimeters above the two points where the arch meets the banks. Weights are in kilograms.
+
+pub const span = 60
+pub const column_mm = 200
+
+// How far the stone reaches above and below its middle.
+pub const half_depth_mm = 500
+
+// The weight of the bridge itself, in each column.
+pub const masonry_kg = 500
+
+pub type Column = Int where 0 <= it <= span
+
+// The weight in each column.
+pub type Loads = List<Int> where it.size == span + 1
+
+type Thrust = Int where it > 0
+
+// The height of the middle of the stone. It's a parabola, which is the shape that an even load
+// follows, so the line of an empty bridge runs exactly along it.
+pub fn middle_mm(column: Column) -> Int { 5 * column * (span - column) }
+
+pub type Line {
+  pub readonly heights: List<Int>,
+  pub readonly thrust_kg: Thrust,  // how hard the arch pushes the banks apart
+} where heights.size == span + 1
+
+// Returns the bending moment in each column of a straight beam that rests on the two banks, in
+// kilogram-columns times `span`, which keeps it a whole number.
+fn beam_moments(loads: Loads) -> List<Int> {
+  claim result.size == span + 1 and result[0] == 0 and result[span] == 0
+  claim every x in 1..span {
+    2 * result[x] - result[x - 1] - result[x + 1] == span * loads[x]
+  }
+
+  // First the moment, about each column, of the loads between it and the left bank.
+  var hanging = List.filled(span + 1, 0)
+  for x in 1..span {
+    invariant hanging.size == span + 1 and hanging[0] == 0
+    invariant every i in 1..x { hanging[i + 1] == 2 * hanging[i] - hanging[i - 1] + loads[i] }
+
+    hanging[x + 1] = 2 * hanging[x] - hanging[x - 1] + loads[x]
+  }
+
+  // The left bank pushes up just hard enough to leave no moment at the right one.
+  List.filled_by(span + 1, x => x * hanging[span] - span * hanging[x])
+}
+
+// Says that the line bends at column x by just enough for its thrust to hold up `load_kg`, apart
+// from the rounding of its heights to millimeters.
+pub spec fn carries(line: Line, x: Int, load_kg: Int) -> Bool {
+  bend = 2 * line.heights[x] - line.heights[x - 1] - line.heights[x + 1]
+  -2 * line.thrust_kg < bend * line.thrust_kg - load_kg * column_mm < 2 * line.thrust_kg
+}
+
+// A line of thrust is a beam's bending moment divided by the thrust, and any thrust balances the
+// loads. This takes the one that makes the line as high, on average, as the middle of the stone.
+pub fn line_under(loads: Loads) -> Line {
+  claim result.heights[0] == 0 and result.heights[span] == 0
+  claim every x in 1..span { carries(result, x, loads[x]) }
+
+  moments = beam_moments(loads)
+  middles = List.filled_by(span + 1, x => middle_mm(x))
+  thrust_kg: Thrust = moments.sum() * column_mm / (span * middles.sum())
+  heights = moments.map(moment => (moment * column_mm).floor_div(span * thrust_kg))
+  Line { heights, thrust_kg }
+}
+
+// How far the line is above the middle of the stone. It's negative where the line sags.
+pub fn Line.offset_mm(self, column: Column) -> Int { @heights[column] - middle_mm(column) }
+
+// A line that only touches the edge is still inside.
+pub fn Line.is_outside_at(self, column: Column) -> Bool {
+  claim result == not (middle_mm(column) - 500 <= @heights[column] <= middle_mm(column) + 500)
+
+  @offset_mm(column).abs() > half_depth_mm
+}
+
+pub fn Line.is_outside(self) -> Bool {
+  claim result == any column in 0..=span { @is_outside_at(column) }
+
+  for column in 0..span + 1 {
+    if @is_outside_at(column) { return true }
+  }
+
+  false
+}
