@@ -1,0 +1,88 @@
+// One game, from the removal of the supports to the collapse. It knows nothing about the screen.
+import ./arch { Line, Loads, span }
+import ./ballast { Ballast, Move }
+import ./timetable { Timetable }
+import ./traffic { Traffic }
+
+pub const tick_length = 50ms
+pub const warning_ticks = 60
+
+pub type Game {
+  pub readonly ballast: Ballast,
+  pub readonly traffic: Traffic,
+  pub readonly line: Line,
+  // The ticks since the line was last inside the stone.
+  pub readonly ticks_outside: Size = 0,
+  timetable: Timetable,
+}
+  // The line balances all that's on the bridge now.
+  claim every x in 1..span { arch.carries(@line, x, weight_kg(@ballast, @traffic, x)) }
+  claim @line.heights[0] == 0 and @line.heights[span] == 0
+  // The count starts again whenever the line is back inside, however briefly.
+  claim if @ticks_outside > 0 { @line.is_outside() }
+  // Only a tick brings the collapse nearer.
+  claim every method except [tick] { @ticks_outside <= old @ticks_outside }
+  // The collapse is final.
+  claim every method {
+    if (old self).has_fallen() { identical(self, old self) }
+  }
+
+// What rests on column x, worked out afresh for the claim above.
+spec fn weight_kg(ballast: Ballast, traffic: Traffic, x: Int) -> Int {
+  pile_bags = if x % 6 == 0 { ballast.piles[x / 6] } else { 0 }
+  cart_kg = if x == 6 * ballast.cart { 1000 + 1000 * ballast.carried } else { 0 }
+  wagon_tonnes = traffic.wagons.sum(wagon => if wagon.position() == x { wagon.tonnes } else { 0 })
+  500 + 1000 * pile_bags + cart_kg + 1000 * wagon_tonnes
+}
+
+fn line_for(ballast: Ballast, traffic: Traffic) -> Line {
+  claim every x in 1..span { arch.carries(result, x, weight_kg(ballast, traffic, x)) }
+  claim result.heights[0] == 0 and result.heights[span] == 0
+
+  loads: Loads =
+    List.filled_by(span + 1, x => arch.masonry_kg + ballast.kg_at(x) + traffic.kg_at(x))
+  arch.line_under(loads)
+}
+
+pub fn Game.new(seed: Int) -> Game {
+  claim result.ticks_outside == 0 and result.traffic.score == 0
+
+  start = Ballast.new()
+  road = Traffic.new()
+  Game {
+    ballast: start,
+    traffic: road,
+    line: line_for(start, road),
+    timetable: Timetable.new(seed),
+  }
+}
+
+// The first tick that finds the line outside may come just after the key that pushed it there, so
+// that one isn't counted as part of the warning.
+pub fn Game.has_fallen(self) -> Bool {
+  claim result == (@ticks_outside > 60)
+
+  @ticks_outside > warning_ticks
+}
+
+pub fn Game.play(edit self, move: Move) {
+  claim @traffic == old @traffic
+
+  if @has_fallen() { return }
+  @ballast.apply(move)
+  @line = line_for(@ballast, @traffic)
+  if not @line.is_outside() { @ticks_outside = 0 }
+}
+
+pub fn Game.tick(edit self) {
+  claim @ballast == old @ballast
+  claim if not (old self).has_fallen() {
+    @ticks_outside == if @line.is_outside() { old @ticks_outside + 1 } else { 0 }
+  }
+
+  if @has_fallen() { return }
+  @traffic.tick()
+  if @timetable.tick() is some(wagon) { @traffic.admit(wagon.tonnes, wagon.from, wagon.pace) }
+  @line = line_for(@ballast, @traffic)
+  @ticks_outside = if @line.is_outside() { @ticks_outside + 1 } else { 0 }
+}
