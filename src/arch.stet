@@ -10,7 +10,7 @@ pub const column_mm = 200
 pub const half_depth_mm = 500
 
 // The weight of the bridge itself, in each column.
-pub const masonry_kg = 500
+pub const masonry_kg = 300
 
 pub type Column = Int where 0 <= it <= span
 

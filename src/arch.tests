@@ -18,17 +18,17 @@ fn model_heights(loads: Loads) -> List<F64> {
 
 test "the line of an empty bridge runs along the middle of the stone" {
   line = line_under(bridge_with([]))
-  expect line.offset_mm(each(0..=span)) == 0 and line.thrust_kg == 10_000
+  expect line.offset_mm(each(0..=span)) == 0 and line.thrust_kg == 6000
 }
 
 test "a load lifts the line under itself, and makes it sag on the far side" {
-  line = line_under(bridge_with([(15, 9000)]))
+  line = line_under(bridge_with([(15, 6000)]))
   expect line.offset_mm(15) > half_depth_mm and line.offset_mm(45) < 0
   expect line.is_outside()
 }
 
 test "weight on the far side bends the line back inside" {
-  expect not line_under(bridge_with([(15, 9000), (45, 4000)])).is_outside()
+  expect not line_under(bridge_with([(15, 6000), (45, 4000)])).is_outside()
 }
 
 test "weight on a bank does nothing" {

@@ -24,9 +24,9 @@ pub type Ballast {
   claim @carried + @piles.sum() == bag_count
   claim 0 <= @carried <= cart_capacity and every pile in @piles { pile >= 0 }
 
-// The cart starts full in the middle, and the other bags are on the banks.
+// The cart starts in the middle with two bags, and the others are on the banks.
 pub fn Ballast.new() -> Ballast {
-  Ballast { cart: 5, carried: 3, piles: [5, 0, 0, 0, 0, 0, 0, 0, 0, 0, 4] }
+  Ballast { cart: 5, carried: 2, piles: [5, 0, 0, 0, 0, 0, 0, 0, 0, 0, 5] }
 }
 
 pub fn Ballast.allows(self, move: Move) -> Bool {

@@ -6,18 +6,16 @@ fn after(moves: [Move]) -> Ballast {
 
 test "a bag stays where it's dropped, and can be lifted again" {
   dropped = after([:left, :drop, :right])
-  expect dropped.cart == 5 and dropped.carried == 2 and dropped.piles[4] == 1
-  expect dropped.kg_at(24) == 1000 and dropped.kg_at(30) == 3000 and dropped.kg_at(25) == 0
+  expect dropped.cart == 5 and dropped.carried == 1 and dropped.piles[4] == 1
+  expect dropped.kg_at(24) == 1000 and dropped.kg_at(30) == 2000 and dropped.kg_at(25) == 0
   expect after([:left, :drop, :right, :left, :lift, :right]) == Ballast.new()
 }
 
-test "an empty cart drops nothing" {
-  expect after([:drop, :drop, :drop, :drop]) == after([:drop, :drop, :drop])
-}
+test "an empty cart drops nothing" { expect after([:drop, :drop, :drop]) == after([:drop, :drop]) }
 
 test "the cart lifts nothing when it's full, or where there's no pile" {
-  at_bank = List.filled(5, Move.left)
-  expect after(at_bank + [:lift]) == after(at_bank)
+  fill_up = List.filled(5, Move.left) + [:lift]
+  expect after(fill_up).carried == 3 and after(fill_up + [:lift]) == after(fill_up)
   expect after([:drop, :left, :lift]) == after([:drop, :left])
 }
 

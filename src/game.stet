@@ -32,7 +32,7 @@ spec fn weight_kg(ballast: Ballast, traffic: Traffic, x: Int) -> Int {
   pile_bags = if x % 6 == 0 { ballast.piles[x / 6] } else { 0 }
   cart_kg = if x == 6 * ballast.cart { 1000 + 1000 * ballast.carried } else { 0 }
   wagon_tonnes = traffic.wagons.sum(wagon => if wagon.position() == x { wagon.tonnes } else { 0 })
-  500 + 1000 * pile_bags + cart_kg + 1000 * wagon_tonnes
+  300 + 1000 * pile_bags + cart_kg + 1000 * wagon_tonnes
 }
 
 fn line_for(ballast: Ballast, traffic: Traffic) -> Line {

@@ -17,9 +17,9 @@ pub fn Timetable.tick(edit self) -> Wagon? {
 
   // Every fourth is a light, quick one, which leaves time to fetch bags.
   is_light = @sent % 4 == 3
-  tonnes = if is_light { @rng.between(3, 5) } else { 5 + @sent * 2 / 3 + @rng.between(0, 1) }
+  tonnes = if is_light { @rng.between(2, 3) } else { 4 + @sent * 2 / 3 + @rng.between(0, 1) }
   from: Side = if @rng.chance(0.5) { :left } else { :right }
-  @ticks_to_next = max(320 - 5 * @sent, 220) + @rng.below(40)
+  @ticks_to_next = max(380 - 5 * @sent, 260) + @rng.below(40)
   @sent += 1
-  Wagon { tonnes, from, pace: if is_light { 3 } else { 5 } }
+  Wagon { tonnes, from, pace: if is_light { 4 } else { 6 } }
 }
