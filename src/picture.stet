@@ -1,0 +1,109 @@
+// A grid of square pixels, and how it's shown in a terminal's cells, which are two pixels tall.
+//
+// A pixel's x is a column of the bridge, and its level counts up from the feet of the arch.
+import extra/tui { Color, Frame, Style }
+
+pub const width = 80
+pub const rows = 21
+pub const left = -10
+pub const right = left + width - 1
+pub const top = 38
+pub const bottom = top - 2 * rows + 1
+
+// `shade` is one of the 256 indexed colors. A terminal without those gets `glyph` in `tint`, and a
+// cell there shows whichever of its two inks comes later in this table.
+pub table Ink | shade: u8 | glyph: Str | tint: Color {
+  night       | 233       | " "        | :usual
+  sky         | 17        | " "        | :usual
+  hill        | 234       | " "        | :usual
+  star        | 60        | " "        | :usual
+  water       | 24        | "~"        | :blue
+  ripple      | 31        | "-"        | :blue
+  rock        | 237       | ":"        | :usual
+  dark_rock   | 236       | "."        | :usual
+  post        | 238       | "|"        | :usual
+  timber      | 130       | "+"        | :yellow
+  road        | 239       | "="        | :usual
+  stone       | 244       | "░"        | :usual
+  dark_stone  | 242       | "▒"        | :usual
+  glow        | 66        | "░"        | :usual
+  horse       | 95        | "m"        | :usual
+  wheel       | 137       | "O"        | :usual
+  cargo       | 94        | "#"        | :usual
+  cart        | 207       | "█"        | :magenta
+  bag         | 223       | "8"        | :yellow
+  dark_bag    | 179       | "8"        | :yellow
+  line        | 87        | "●"        | :cyan
+  tight_line  | 226       | "●"        | :yellow
+  loose_line  | 196       | "X"        | :red
+  flash       | 217       | "X"        | :red
+}
+
+fn Ink.is_line(self) -> Bool { self is :line | :tight_line | :loose_line | :flash }
+
+// Whether the terminal has 256 colors.
+pub type Look = pixels | glyphs
+
+pub type Zoom = Int where it >= 1
+
+type Label { x: Int, level: Int, text: Text }
+
+pub type Picture { inks: List<Ink>, labels: List<Label> = [] }
+
+pub fn Picture.new() -> Picture { Picture { inks: List.filled(width * 2 * rows, Ink.night) } }
+
+// Whatever falls outside the picture is left out.
+pub fn Picture.set(edit self, x: Int, level: Int, ink: Ink) {
+  if left <= x <= right and bottom <= level <= top { @inks[(top - level) * width + x - left] = ink }
+}
+
+pub fn Picture.at(self, x: Int, level: Int) -> Ink { @inks[(top - level) * width + x - left] }
+
+// Centers a word on a pixel. It never hides the line of thrust.
+pub fn Picture.label(edit self, x: Int, level: Int, take text: Text) {
+  @labels.push(Label { x, level, text })
+}
+
+// The upper and lower ink of a cell.
+fn Picture.cell(self, column: Int, row: Int, zoom: Zoom) -> (Ink, Ink) {
+  x = left + column / zoom
+  (@at(x, top - 2 * row / zoom), @at(x, top - (2 * row + 1) / zoom))
+}
+
+pub fn Picture.to_frame(self, look: Look, zoom: Zoom) -> Frame {
+  var frame = Frame.new((width * zoom, rows * zoom))
+  for row in 0..frame.rows {
+    for column in 0..frame.columns {
+      (upper, lower) = @cell(column, row, zoom)
+      match look {
+        :pixels => {
+          style = Style { color: :numbered(upper.shade), background: :numbered(lower.shade) }
+          frame.put(column, row, "▀", style)
+        }
+        :glyphs => {
+          ink = if Int(upper) > Int(lower) { upper } else { lower }
+          frame.put(column, row, ink.glyph, Style { color: ink.tint, bold: ink.is_line() })
+        }
+      }
+    }
+  }
+
+  for label in @labels { @put_label(edit frame, label, look, zoom) }
+  frame
+}
+
+fn Picture.put_label(self, edit frame: Frame, label: Label, look: Look, zoom: Zoom) {
+  row = (top - label.level) * zoom / 2
+  first = (label.x - left) * zoom + zoom / 2 - label.text.char_count() / 2
+  for i, letter in label.text.char_list() {
+    if not 0 <= first + i < frame.columns { continue }
+    (upper, lower) = @cell(first + i, row, zoom)
+    if upper.is_line() or lower.is_line() { continue }
+    style = match look {
+      :pixels => Style { color: :numbered(231), background: :numbered(upper.shade), bold: true }
+      :glyphs => Style { bold: true }
+    }
+
+    frame.put(first + i, row, "{letter}", style)
+  }
+}
