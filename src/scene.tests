@@ -1,0 +1,51 @@
+import ./arch
+import ./ballast { Move }
+import ./helpers
+import ./picture
+
+// Checks the finished picture: every column shows the line, and it's red and off the stone just
+// where the game counts it as outside.
+fn check_line_is_honest(current: Game) {
+  canvas = paint(current, 40)
+  for x in 0..=arch.span {
+    var pixels = 0
+    for level in picture.bottom..=picture.top {
+      ink = canvas.at(x, level)
+      if ink is not :line | :tight_line | :loose_line | :flash { continue }
+      pixels += 1
+      expect bridge_art.is_stone(x, level) == not current.line.is_outside_at(x)
+      expect (ink is :loose_line | :flash) == current.line.is_outside_at(x)
+    }
+
+    expect pixels > 0
+  }
+}
+
+test "the line is honest on the tick that it leaves the stone" (seed: Int) {
+  check_line_is_honest(helpers.game_in_trouble(seed))
+}
+
+test "the line is honest whatever is played" (seed: Int, steps: List<(Move, u8)>) {
+  current = helpers.game_after(seed, steps)
+  if not current.has_fallen() { check_line_is_honest(current) }
+}
+
+test "the stone is painted just where the line counts as inside" {
+  var canvas = Picture.new()
+  bridge_art.paint_bridge(edit canvas)
+  for x in 0..=arch.span {
+    for level in picture.bottom..=picture.top {
+      expect (canvas.at(x, level) is :stone | :dark_stone) == bridge_art.is_stone(x, level)
+    }
+  }
+}
+
+test "the line stays in the picture under any wagon" (column: arch.Column, tonnes: u16) {
+  var loads = List.filled(arch.span + 1, arch.masonry_kg), canvas = Picture.new()
+  loads[column] += 1000 * Int(tonnes)
+  bridge_art.paint_line(edit canvas, arch.line_under(loads), false)
+  levels = List.filled_by(2 * picture.rows, i => picture.bottom + i)
+  for x in 0..=arch.span {
+    expect levels.any(level => canvas.at(x, level) is :line | :tight_line | :loose_line)
+  }
+}
