@@ -6,6 +6,8 @@ import io
 import screen_io { ScreenIo }
 import terminal
 import extra/term_ui as ui
+import ./app { App }
+import ./picture { Look }
 import ./view
 
 // A game: move sandbags about a stone bridge, to keep its line of thrust inside the stones.
@@ -16,9 +18,13 @@ const time_to_stop = 5s
 
 // Takes over the terminal, runs the view until it ends, and then puts the terminal back.
 fn run_on_screen() -> ui.Ending {
-  var state = 0
+  var app = App.new(Random.below(Int.max_value()))
+  look: Look = if terminal.palette(:output) is :ansi256 | :true_color { :pixels } else { :glyphs }
+  options = ui.Options { uses_mouse: false }
   (ending, received) = terminal.full_screen(time_to_stop, screen => with ScreenIo = screen.io() {
-    ui.run(edit state, (edit _draft, edit provider) => with ui.View = edit provider { view.show() })
+    ui.run(edit app, options, (edit draft, edit provider) => with ui.View = edit provider {
+      view.show(edit draft, look)
+    })
   })
 
   // If a signal stopped the program, it exits by that signal once main has returned.

@@ -1,7 +1,103 @@
 // What the screen shows, and what each key does.
 import extra/term_ui as ui
+import extra/tui { Frame, Style }
+import ./app { App, Phase }
+import ./ballast { Move }
+import ./game { Game }
+import ./picture { Look, Zoom }
+import ./scene
 
-pub fn show() {
-  ui.label("HOLD THE ARCH UP")
-  if ui.is_pressed(:char('q')) { ui.quit() }
+// The score and the message go above the picture, and the keys below it.
+const text_rows = 3
+
+table move_for(key: tui.Key) -> Move? {
+  :left or :char('a') or :char('h')  => :left
+  :right or :char('d') or :char('l') => :right
+  :down or :char('s') or :char('j') or :char(' ') => :drop
+  :up or :char('w') or :char('k')    => :lift
+  else                               => none
+}
+
+table key_help(phase: Phase) -> Str {
+  :ready   => "Enter knocks out the supports    ← → drive    ↓ drop    ↑ lift    q quit"
+  :playing => "← → drive    ↓ drop a bag    ↑ lift a bag    p pause    q quit"
+  :paused  => "PAUSED    Enter or p to carry on    q quit"
+  :over    => "Enter builds a new arch    q quit"
+}
+
+// This runs again after every key or timer, so the state changes only inside a handler.
+pub fn show(edit app: App, look: Look) {
+  ui.intercept_keys(event => event is :key(key, :plain) and handle_key(edit app, key))
+  ui.with_size((columns, rows) => {
+    // It's none if the picture doesn't fit.
+    fitting_zoom = Zoom.of(min(columns / picture.width, (rows - text_rows) / picture.rows))
+    if app.phase is :playing | :over and ui.every("tick", game.tick_length) {
+      // The game waits while the player can't see it, or a warning could run out unseen.
+      if fitting_zoom is none { app.pause() } else { app.tick() }
+    }
+
+    if fitting_zoom is some(zoom) {
+      ui.canvas((edit frame) => draw(edit frame, app, look, zoom))
+    } else {
+      needed = "{picture.width} by {picture.rows + text_rows}"
+      ui.text("The game is waiting for a window of at least {needed}. Press q to quit.")
+    }
+  })
+}
+
+// Returns whether the key means anything.
+fn handle_key(edit app: App, key: tui.Key) -> Bool {
+  match key {
+    :char('q') => ui.quit()
+    :enter => app.proceed()
+    :char('p') => if app.phase is :paused { app.proceed() } else { app.pause() }
+    else => app.play(move_for(key) else return false)
+  }
+
+  true
+}
+
+fn draw(edit frame: Frame, app: App, look: Look, zoom: Zoom) {
+  art = scene.paint(app.game, app.ticks).to_frame(look, zoom)
+  var page = Frame.new((art.columns, art.rows + text_rows))
+  page.put(1, 0, "HOLD THE ARCH UP", Style { bold: true })
+  put_centered(edit page, 0, "Carried across: {app.game.traffic.score} t", Style { bold: true })
+  best = "Best: {app.best_score} t"
+  page.put(page.columns - best.size - 1, 0, best, Style {})
+  said = message(app)
+  put_centered(edit page, 1, said.text, said.style)
+  page.put_frame(0, 2, art)
+  put_centered(edit page, page.rows - 1, key_help(app.phase), Style {
+    bold: app.phase is not :playing,
+  })
+
+  frame.put_frame((frame.columns - page.columns) / 2, (frame.rows - page.rows) / 2, page)
+}
+
+fn put_centered(edit frame: Frame, row: Int, text: Str, style: Style) {
+  frame.put((frame.columns - text.char_count()) / 2, row, text, style)
+}
+
+fn message(app: App) -> tui.Run {
+  if app.phase is :over {
+    text = " The arch has fallen. You carried {app.game.traffic.score} tonnes across. "
+    return tui.Run { text, style: Style { bold: true, reverse: true } }
+  }
+
+  if app.game.line.is_outside() {
+    return tui.Run {
+      text: warning(app.game),
+      style: Style { color: :red, bold: true, reverse: true },
+    }
+  }
+
+  tui.Run { text: "Keep the line in the stone. Weight lifts it, so put sandbags where it sags." }
+}
+
+fn warning(current: Game) -> Text {
+  ticks_left = game.warning_ticks - current.ticks_outside
+  seconds = (game.tick_length * ticks_left).float_seconds()
+  blocks = ticks_left.ceil_div(3)
+  bar = "■".repeat(blocks) + "·".repeat(game.warning_ticks / 3 - blocks)
+  " THE LINE IS OUTSIDE THE STONE! Collapse in {seconds.to_fixed(1)} s {bar} "
 }

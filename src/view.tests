@@ -1,0 +1,120 @@
+const left = "\x1b[D"
+const right = "\x1b[C"
+const up = "\x1b[A"
+const down = "\x1b[B"
+const alarm = "THE LINE IS OUTSIDE"
+
+// The view, running with no terminal.
+type Rig { app: App, session: ui.Session }
+
+fn Rig.new(size: (Int, Int) = (80, 24), seed: Int = 1) -> Rig {
+  var rig = Rig { app: App.new(seed), session: ui.Session.new(size) }
+  _ = rig.screen()
+  rig
+}
+
+fn Rig.screen(edit self, look: Look = :glyphs) -> Text {
+  edit state = @app
+  @session.render((edit provider) => with ui.View = edit provider { show(edit state, look) }).text()
+}
+
+fn Rig.press(edit self, keys: Str) -> Text {
+  @session.send_keys(keys)
+  @screen()
+}
+
+fn Rig.wait(edit self, ticks: Int) -> Text {
+  var shown = ""
+  for _ in 0..ticks {
+    @session.advance(50ms)
+    shown = @screen()
+  }
+
+  shown
+}
+
+// Parks the full cart on the left haunch, which is more than the bare arch can take.
+fn overloaded() -> Rig {
+  var rig = Rig.new()
+  expect rig.press("\raaaaawdd").contains(alarm)
+  rig
+}
+
+test "nothing happens until the supports are knocked out" {
+  var rig = Rig.new()
+  expect rig.press("as").contains("Enter knocks out the supports")
+  _ = rig.wait(10)
+  expect rig.app.game.ballast == App.new(1).game.ballast and rig.app.game.traffic.wagons.is_empty()
+}
+
+test "arrows, WASD and HJKL all drive, drop and lift" {
+  var rig = Rig.new()
+  _ = rig.press("\r" + each(left + left + down + down + up + right, "aasswd", "hhjjkl", "aa  wd"))
+  state = rig.app.game.ballast
+  expect state.cart == 4 and state.carried == 1 and state.piles[3] == 1
+}
+
+test "the warning counts down on the screen for three seconds before the collapse" {
+  var rig = overloaded()
+  expect rig.screen().contains("Collapse in 3.0 s")
+  for _ in 0..60 {
+    shown = rig.wait(1)
+    expect shown.contains(alarm) and shown.contains("X")
+  }
+
+  expect rig.screen().contains("Collapse in 0.0 s")
+  expect rig.wait(1).contains("The arch has fallen")
+}
+
+test "the warning goes when the line comes back" {
+  var rig = overloaded()
+  _ = rig.wait(50)
+  shown = rig.press("aa")
+  expect not shown.contains(alarm) and not shown.contains("X")
+}
+
+test "a stalled computer doesn't use up the warning" {
+  var rig = overloaded()
+  rig.session.advance(1m)
+  expect rig.screen().contains(alarm) and rig.app.game.ticks_outside == 1
+}
+
+test "a pause stops the clock and the cart" {
+  var rig = overloaded()
+  before = rig.app.game.ballast
+  expect rig.press("paa").contains("PAUSED")
+  expect rig.wait(70).contains(alarm) and rig.app.game.ballast == before
+  _ = rig.press(each("p", "\r"))
+  expect rig.wait(20).contains("Collapse in 2.0 s")
+}
+
+test "a window that's too small pauses the game" {
+  var rig = overloaded()
+  rig.session.resize(each((79, 24), (80, 23), (1, 1)))
+  _ = rig.screen()  // The real event loop redraws as soon as the size changes.
+  _ = rig.wait(70)
+  expect rig.app.game.ticks_outside == 0
+  rig.session.resize((80, 24))
+  expect rig.wait(5).contains("PAUSED")
+}
+
+test "a window that's too small says so, and q still quits" {
+  var rig = Rig.new((60, 20))
+  expect rig.press("q").contains("80 by 24") and rig.session.has_quit()
+}
+
+test "the screen draws at any size" (columns: u8, rows: u8) {
+  var rig = Rig.new((columns, rows))
+  expect rig.screen(:pixels).contains("▀") == (columns >= 80 and rows >= 24)
+}
+
+test "the score is shown, and the best one outlasts a new arch" {
+  var rig = Rig.new()
+  _ = rig.press("\r")
+  while rig.app.phase is :playing { rig.app.tick() }
+  score = rig.app.game.traffic.score
+  expect score > 0 and rig.screen().contains("Carried across: {score} t")
+  expect rig.press(" s").contains("You carried {score} tonnes")
+  shown = rig.press("\r")
+  expect shown.contains("Carried across: 0 t") and shown.contains("Best: {score} t")
+}
