@@ -24,13 +24,14 @@ pub table Ink | shade: u8 | glyph: Str | tint: Color {
   post        | 238       | "|"        | :usual
   timber      | 130       | "+"        | :yellow
   road        | 239       | "="        | :usual
-  stone       | 244       | "░"        | :usual
+  stone       | 246       | "░"        | :usual
   dark_stone  | 242       | "▒"        | :usual
   glow        | 66        | "░"        | :usual
   horse       | 95        | "m"        | :usual
   wheel       | 137       | "O"        | :usual
   cargo       | 94        | "#"        | :usual
   cart        | 207       | "█"        | :magenta
+  cart_wheel  | 255       | "o"        | :magenta
   bag         | 223       | "8"        | :yellow
   dark_bag    | 179       | "8"        | :yellow
   line        | 87        | "●"        | :cyan

@@ -8,7 +8,7 @@ test "a cell shows two pixels in color, or the more important one as a glyph" {
   picture.set(left, top - 1, :loose_line)
   run = picture.to_frame(:pixels, 1).runs()[0][0]
   expect run.text == "▀"
-    and run.style == Style { color: :numbered(244), background: :numbered(196) }
+    and run.style == Style { color: :numbered(246), background: :numbered(196) }
   expect first_row(picture) == "X"
 }
 

@@ -49,3 +49,27 @@ test "the line stays in the picture under any wagon" (column: arch.Column, tonne
     expect levels.any(level => canvas.at(x, level) is :line | :tight_line | :loose_line)
   }
 }
+
+fn glyph_rows(current: Game) -> List<Text> {
+  paint(current, 40).to_frame(:glyphs, 1).text().lines().map(row => "{row}")
+}
+
+test "a wagon's weight and direction show before it reaches the bridge" (seed: Int) {
+  var current = Game.new(seed)
+  current.tick()
+  wagon = current.traffic.wagons[0]
+  label = if wagon.from is :left { "{wagon.tonnes}t»" } else { "«{wagon.tonnes}t" }
+  expect glyph_rows(current)[0].trim() == label
+}
+
+test "the numbers on the road account for every bag that's not in the cart" (moves: List<Move>) {
+  current = helpers.game_after(1, moves.map(move => (move, u8(0))))
+  road = glyph_rows(current)[(picture.top - bridge_art.deck_level) / 2]
+  expect road.split('=').filter_map(part => part.to_int()).sum() + current.ballast.carried == 12
+}
+
+test "the cart is drawn at its stop" (moves: List<Move>) {
+  current = helpers.game_after(1, moves.map(move => (move, u8(0))))
+  expect paint(current, 40).at(6 * current.ballast.cart + 2, bridge_art.deck_level + 1)
+    is :cart_wheel
+}

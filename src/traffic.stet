@@ -1,8 +1,8 @@
 // The wagons, and the score that they earn.
 import ./arch { Column, span }
 
-// How many columns from the bridge a wagon comes into sight.
-pub const approach = 16
+// How many columns from the bridge a wagon sets out, which is just out of sight.
+pub const approach = 22
 
 pub type Side = left | right
 pub type Tonnes = Int where it > 0

@@ -62,6 +62,8 @@ fn draw(edit frame: Frame, app: App, look: Look, zoom: Zoom) {
   var page = Frame.new((art.columns, art.rows + text_rows))
   page.put(1, 0, "HOLD THE ARCH UP", Style { bold: true })
   put_centered(edit page, 0, "Carried across: {app.game.traffic.score} t", Style { bold: true })
+  load = "Cart: {app.game.ballast.carried}/{ballast.cart_capacity} bags"
+  page.put(page.columns - 27, 0, load, Style {})
   best = "Best: {app.best_score} t"
   page.put(page.columns - best.size - 1, 0, best, Style {})
   said = message(app)
