@@ -2,7 +2,7 @@
 import ./ballast { Ballast }
 import ./bridge_art { deck_level }
 import ./picture { Ink, Picture }
-import ./traffic { Traffic, Wagon }
+import ./traffic { Wagon }
 
 // The level of whatever stands on the road.
 const ground = deck_level + 1
@@ -52,7 +52,7 @@ fn stamp(edit canvas: Picture, sprite: [Text], center: Int, x: Int, facing: Int)
 }
 
 // A heavier wagon is stacked higher.
-fn paint_wagon(edit canvas: Picture, wagon: Wagon) {
+pub fn paint_wagon(edit canvas: Picture, wagon: Wagon) {
   x = wagon.position()
   stamp(
     edit canvas,
@@ -72,10 +72,6 @@ fn paint_wagon(edit canvas: Picture, wagon: Wagon) {
     text = if wagon.from is :left { "{wagon.tonnes}t»" } else { "«{wagon.tonnes}t" }
     canvas.label(x.clamp(picture.left + 2, picture.right - 2), picture.top, text)
   }
-}
-
-pub fn paint_traffic(edit canvas: Picture, road: Traffic) {
-  for wagon in road.wagons { paint_wagon(edit canvas, wagon) }
 }
 
 // Bags are two pixels wide, and alternate in color so that they can be counted.

@@ -7,7 +7,8 @@ pub type Phase = ready | playing | paused | over
 pub type App {
   pub readonly game: Game,
   pub readonly phase: Phase = :ready,
-  pub readonly ticks: Size = 0,      // since the supports came out, for animation
+  pub readonly ticks: Size = 0,  // since the supports came out, for animation
+  pub readonly ticks_fallen: Size = 0,
   pub readonly best_score: Int = 0,  // of the games that are over
   seed: Int,
 }
@@ -40,7 +41,11 @@ pub fn App.tick(edit self) {
 
   if @phase is :ready | :paused { return }
   @ticks += 1
-  if @phase is :over { return }
+  if @phase is :over {
+    @ticks_fallen += 1
+    return
+  }
+
   @game.tick()
   if @game.has_fallen() {
     @phase = :over

@@ -7,7 +7,7 @@ import ./picture { Ink, Picture }
 pub const deck_level = 28
 
 const pixel_mm = arch.column_mm
-const water_level = -1
+pub const water_level = -1
 
 // The stone is five pixels deep: a middle one, and this many on each side.
 const half_depth = 2
@@ -60,6 +60,26 @@ fn valley_ink(x: Int, level: Int, ticks: Size) -> Ink {
 pub fn paint_valley(edit canvas: Picture, ticks: Size) {
   for level in picture.bottom..=picture.top {
     for x in picture.left..=picture.right { canvas.set(x, level, valley_ink(x, level, ticks)) }
+  }
+}
+
+// The timber frame that the arch was built on.
+pub fn paint_supports(edit canvas: Picture) {
+  for x in 1..span {
+    underside = middle_level(x) - half_depth - 1
+    for level in 0..=underside {
+      is_brace = ((x - span / 2).abs() + level) % 10 == 0
+      if level == underside or level == 10 or x % 10 == 0 or is_brace {
+        canvas.set(x, level, :timber)
+      }
+    }
+  }
+}
+
+// What's left of the arch, heaped in the river.
+pub fn paint_rubble(edit canvas: Picture, x: Column) {
+  for level in water_level..water_level + noise(x / 3, 1) % 4 {
+    canvas.set(x, level, if x / 3 % 2 == 0 { :stone } else { :dark_stone })
   }
 }
 

@@ -13,7 +13,7 @@ pub const bottom = top - 2 * rows + 1
 // `shade` is one of the 256 indexed colors. A terminal without those gets `glyph` in `tint`, and a
 // cell there shows whichever of its two inks comes later in this table.
 pub table Ink | shade: u8 | glyph: Str | tint: Color {
-  night       | 233       | " "        | :usual
+  blank       | 233       | " "        | :usual
   sky         | 17        | " "        | :usual
   hill        | 234       | " "        | :usual
   star        | 60        | " "        | :usual
@@ -51,7 +51,7 @@ type Label { x: Int, level: Int, text: Text }
 
 pub type Picture { inks: List<Ink>, labels: List<Label> = [] }
 
-pub fn Picture.new() -> Picture { Picture { inks: List.filled(width * 2 * rows, Ink.night) } }
+pub fn Picture.new() -> Picture { Picture { inks: List.filled(width * 2 * rows, Ink.blank) } }
 
 // Whatever falls outside the picture is left out.
 pub fn Picture.set(edit self, x: Int, level: Int, ink: Ink) {

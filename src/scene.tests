@@ -1,7 +1,5 @@
-import ./arch
 import ./ballast { Move }
 import ./helpers
-import ./picture
 
 // Checks the finished picture: every column shows the line, and it's red and off the stone just
 // where the game counts it as outside.
@@ -72,4 +70,21 @@ test "the cart is drawn at its stop" (moves: List<Move>) {
   current = helpers.game_after(1, moves.map(move => (move, u8(0))))
   expect paint(current, 40).at(6 * current.ballast.cart + 2, bridge_art.deck_level + 1)
     is :cart_wheel
+}
+
+test "the supports stand until play begins, and are gone before a wagon arrives" {
+  expect paint(Game.new(1), 0).at(30, each(0..20)) is :timber
+  expect paint(Game.new(1), 30).at(30, each(0..20)) is not :timber
+}
+
+test "the collapse leaves a gap, and rubble in the river" (seed: Int) {
+  fallen = helpers.fallen_game(seed)
+  expect paint(fallen, 900, 0).at(30, 22) is :stone
+  wreck = paint(fallen, 960, 60)
+  for x in 3..57 {
+    // Only a wagon that's still on a bank may hang over the gap.
+    for level in 3..=bridge_art.deck_level { expect wreck.at(x, level) is :sky | :star | :hill }
+  }
+
+  expect List.filled_by(61, x => wreck.at(x, 0)).count(ink => ink is :stone | :dark_stone) > 10
 }

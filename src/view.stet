@@ -58,7 +58,7 @@ fn handle_key(edit app: App, key: tui.Key) -> Bool {
 }
 
 fn draw(edit frame: Frame, app: App, look: Look, zoom: Zoom) {
-  art = scene.paint(app.game, app.ticks).to_frame(look, zoom)
+  art = scene.paint(app.game, app.ticks, app.ticks_fallen).to_frame(look, zoom)
   var page = Frame.new((art.columns, art.rows + text_rows))
   page.put(1, 0, "HOLD THE ARCH UP", Style { bold: true })
   put_centered(edit page, 0, "Carried across: {app.game.traffic.score} t", Style { bold: true })
