@@ -18,6 +18,16 @@ test "q quits, and the terminal is put back" {
   expect Stdout.out.contains("ARCH")  // Spaces may be sent as cursor moves.
 }
 
+test "a game that's left alone ends in a warning and a collapse" {
+  set_time_limit(120s)
+  run_as_written()
+  Stdin.after(1s, "\r")
+  Stdin.after(3m, "q")
+  expect main() == 0
+  (before, after) = Stdout.out.cut_bytes("fallen")
+  expect before.contains("OUTSIDE") and after is some(rest) and not rest.contains("OUTSIDE")
+}
+
 test "Ctrl-C isn't a success" {
   run_as_written()
   Stdin.after(1s, "\x03")

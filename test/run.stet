@@ -1,6 +1,6 @@
 // Types into the built program, PROGRAM, on a terminal of its own, and checks what it draws.
 //
-// Keep this to starting, a key or two and quitting. Test whole screens with a ui.Session.
+// It plays one short game in real time. Whole screens are tested in src/view.tests.
 import exec
 import net
 import settings
@@ -29,6 +29,19 @@ fn main() {
   terminal = Exec.stream(child, :input) else panic("it has no terminal")
   var screen = tui.Pane.new(80, 24, 0)
   wait_for(terminal, edit screen, "HOLD THE ARCH UP")
+
+  // Fill the cart on the left bank, and park it on the haunch, which the bare arch can't take.
+  terminal.add("\raaaaaw".bytes)
+  wait_for(terminal, edit screen, "Cart: 3/3")
+  parked = Clock.monotonic()
+  terminal.add("\x1b[C\x1b[C".bytes)
+  wait_for(terminal, edit screen, "THE LINE IS OUTSIDE THE STONE")
+  wait_for(terminal, edit screen, "The arch has fallen")
+
+  // The warning is 60 beats of 50 ms, and the first may be an overdue one that runs after the key.
+  if Clock.monotonic() - parked < 3s - 50ms { panic("the warning was cut short") }
+  terminal.add("\r".bytes)
+  wait_for(terminal, edit screen, "Enter knocks out the supports")
   terminal.add("q".bytes)
 
   // Read to the end, since it can't end while the terminal's buffer is full.
