@@ -2,7 +2,7 @@
 import ./arch { Line, Loads, span }
 import ./ballast { Ballast, Move }
 import ./timetable { Timetable }
-import ./traffic { Traffic }
+import ./traffic { Traffic, Wagon }
 
 pub const tick_length = 50ms
 pub const warning_ticks = 60
@@ -78,6 +78,18 @@ pub fn Game.tick(edit self) {
   claim @ballast == old @ballast
   claim if not (old self).has_fallen() {
     @ticks_outside == if @line.is_outside() { old @ticks_outside + 1 } else { 0 }
+  }
+
+  // No wagon is lost, changed or held back, so each gets its one turn to score.
+  claim if not (old self).has_fallen() {
+    @traffic.wagons.size >= (old @traffic.wagons).size and every i, was in old @traffic.wagons {
+      @traffic.wagons[i] == Wagon { ..was, ticks: was.ticks + 1 }
+    }
+  }
+
+  // A new wagon starts from the beginning of the approach.
+  claim every i in (old @traffic.wagons).size..@traffic.wagons.size {
+    @traffic.wagons[i].ticks == 0
   }
 
   if @has_fallen() { return }

@@ -15,6 +15,9 @@ pub fn Wagon.progress(self) -> Int { @ticks / @pace - approach }
 
 // Its column, which is out of the arch's range while it's on a bank.
 pub fn Wagon.position(self) -> Int {
+  // It reaches the far end just as it earns its score.
+  claim (if @from is :left { result >= span } else { result <= 0 }) == (earned(self) > 0)
+
   match @from {
     :left => @progress()
     :right => span - @progress()
