@@ -15,3 +15,18 @@
 4. Sandbags are never created or lost.
 5. Each wagon scores its weight once, when it reaches the far bank, and nothing scores after the
    collapse.
+
+## Other rules
+- A line that only touches the edge of the stone is inside.
+- The first and last of the cart's eleven stops are on the banks, where weight does nothing.
+- The cart and the wagons pass each other freely, and wagons never stop.
+- A move that can't be made, such as a drop from an empty cart, does nothing.
+- Wagons come from either bank at random. They get heavier without limit and closer together, but
+  every fourth is light and quick. Each one's weight shows at the top before it arrives.
+- A wagon that's on the bridge when it falls scores nothing.
+- The game pauses when the window is too small, and stays paused until the player carries on.
+- If the computer stalls or the program is suspended, the game loses that time and doesn't catch up.
+- In a window with room for it, the picture is drawn two or more times as large.
+- With fewer than 256 colors, or with NO_COLOR, it's drawn in characters, and the line is `X` where
+  it's outside.
+- Nothing is saved, so the best score lasts until the player quits.
