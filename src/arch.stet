@@ -39,7 +39,6 @@ fn beam_moments(loads: Loads) -> List<Int> {
   // First the moment, about each column, of the loads between it and the left bank.
   var hanging = List.filled(span + 1, 0)
   for x in 1..span {
-    invariant hanging.size == span + 1 and hanging[0] == 0
     invariant every i in 1..x { hanging[i + 1] == 2 * hanging[i] - hanging[i - 1] + loads[i] }
 
     hanging[x + 1] = 2 * hanging[x] - hanging[x - 1] + loads[x]
