@@ -24,7 +24,8 @@
 - Wagons come from either bank at random. They get heavier without limit and closer together, but
   every fourth is light and quick. Each one's weight shows at the top before it arrives.
 - A wagon that's on the bridge when it falls scores nothing.
-- The game pauses when the window is too small, and stays paused until the player carries on.
+- The game pauses as soon as the window is too small, and stays paused until the player carries on
+  in one that's large enough. While it's too small, the keys do nothing but quit.
 - If the computer stalls or the program is suspended, the game loses that time and doesn't catch up.
 - In a window with room for it, the picture is drawn two or more times as large.
 - With fewer than 256 colors, or with NO_COLOR, it's drawn in characters, and the line is `X` where

@@ -25,24 +25,35 @@ table key_help(phase: Phase) -> Str {
   :over    => "Enter builds a new arch    q quit"
 }
 
-// This runs again after every key or timer, so the state changes only inside a handler.
+// This runs again after every key or timer, so the state changes only inside a handler, or in a way
+// that's safe to repeat.
 pub fn show(edit app: App, look: Look) {
-  ui.intercept_keys(event => event is :key(key, :plain) and handle_key(edit app, key))
   ui.with_size((columns, rows) => {
     // It's none if the picture doesn't fit.
     fitting_zoom = Zoom.of(min(columns / picture.width, (rows - text_rows) / picture.rows))
-    if app.phase is :playing | :over and ui.every("tick", game.tick_length) {
-      // The game waits while the player can't see it, or a warning could run out unseen.
-      if fitting_zoom is none { app.pause() } else { app.tick() }
-    }
-
     if fitting_zoom is some(zoom) {
-      ui.canvas((edit frame) => draw(edit frame, app, look, zoom))
+      show_game(edit app, look, zoom)
     } else {
-      needed = "{picture.width} by {picture.rows + text_rows}"
-      ui.text("The game is waiting for a window of at least {needed}. Press q to quit.")
+      ask_for_room(edit app)
     }
   })
+}
+
+fn show_game(edit app: App, look: Look, zoom: Zoom) {
+  ui.intercept_keys(event => event is :key(key, :plain) and handle_key(edit app, key))
+  if app.phase is :playing | :over and ui.every("tick", game.tick_length) { app.tick() }
+  ui.canvas((edit frame) => draw(edit frame, app, look, zoom))
+}
+
+fn ask_for_room(edit app: App) {
+  // Nothing happens to a game that the player can't see, whatever is pressed.
+  claim identical(app.game, old app.game)
+  claim app.phase == if old app.phase is :playing { :paused } else { old app.phase }
+
+  app.pause()
+  if ui.is_pressed(:char('q')) { ui.quit() }
+  needed = "{picture.width} by {picture.rows + text_rows}"
+  ui.text("The game is waiting for a window of at least {needed}. Press q to quit.")
 }
 
 // Returns whether the key means anything.

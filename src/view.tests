@@ -33,6 +33,12 @@ fn Rig.wait(edit self, ticks: Int) -> Text {
   shown
 }
 
+// The real event loop redraws as soon as the size changes.
+fn Rig.resize(edit self, size: (Int, Int)) -> Text {
+  @session.resize(size)
+  @screen()
+}
+
 // Parks the full cart on the left haunch, which is more than the bare arch can take.
 fn overloaded() -> Rig {
   var rig = Rig.new()
@@ -90,12 +96,42 @@ test "a pause stops the clock and the cart" {
 
 test "a window that's too small pauses the game" {
   var rig = overloaded()
-  rig.session.resize(each((79, 24), (80, 23), (1, 1)))
-  _ = rig.screen()  // The real event loop redraws as soon as the size changes.
+  _ = rig.resize(each((79, 24), (80, 23), (1, 1)))
   _ = rig.wait(70)
   expect rig.app.game.ticks_outside == 0
   rig.session.resize((80, 24))
   expect rig.wait(5).contains("PAUSED")
+}
+
+test "it pauses even if the window is large again before the next tick" {
+  var rig = overloaded()
+  _ = rig.resize((60, 20))
+  expect rig.resize((80, 24)).contains("PAUSED")
+}
+
+test "keys don't start or play a game in a window that's too small" {
+  var rig = Rig.new((60, 20))
+  _ = rig.press("\raaaaawddss")
+  expect rig.resize((80, 24)).contains("Enter knocks out the supports")
+  expect rig.app.game.ballast == App.new(1).game.ballast
+}
+
+test "keys don't carry on with a game in a window that's too small" {
+  var rig = overloaded()
+  before = rig.app.game.ballast
+  rig.session.resize((60, 20))
+  _ = rig.press(each("", "\r", "p") + "ssaa")
+  _ = rig.wait(70)
+  expect rig.resize((80, 24)).contains("PAUSED")
+  expect rig.app.game.ballast == before and rig.app.game.ticks_outside == 0
+}
+
+test "Enter doesn't clear away a collapse in a window that's too small" {
+  var rig = overloaded()
+  _ = rig.wait(61)
+  _ = rig.resize((60, 20))
+  _ = rig.press("\r")
+  expect rig.resize((80, 24)).contains("The arch has fallen")
 }
 
 test "a window that's too small says so, and q still quits" {
