@@ -14,11 +14,38 @@ pub type App {
 }
   // A game is over only when its arch has fallen.
   claim (@phase is :over) == @game.has_fallen()
+  // Nothing uses up more than one tick of the warning at a time, or any of it during a pause.
+  claim every method {
+    @game.ticks_outside <= old @game.ticks_outside + if old @phase is :playing { 1 } else { 0 }
+  }
 
-pub fn App.new(seed: Int) -> App { App { game: Game.new(seed), seed } }
+  // Only a move or a tick changes a game, until it's over.
+  claim every method except [play, tick] {
+    if old @phase is not :over { identical(@game, old @game) }
+  }
+
+// For claims, which can't make a call that edits its argument.
+fn after_move(take current: Game, move: Move) -> Game {
+  current.play(move)
+  current
+}
+
+fn after_tick(take current: Game) -> Game {
+  current.tick()
+  current
+}
+
+pub fn App.new(seed: Int) -> App {
+  claim result.phase is :ready and identical(result.game, Game.new(seed))
+
+  App { game: Game.new(seed), seed }
+}
 
 // Knocks out the supports, ends a pause, or builds a new arch after a collapse.
 pub fn App.proceed(edit self) {
+  claim @phase == if old @phase is :over { :ready } else { :playing }
+  claim if old @phase is :over { identical(@game, Game.new(@seed)) }
+
   match @phase {
     :ready | :paused | :playing => @phase = :playing
     :over => self = App { ..App.new(@seed +% 1), best_score: @best_score }
@@ -26,11 +53,15 @@ pub fn App.proceed(edit self) {
 }
 
 pub fn App.pause(edit self) {
+  claim @phase == if old @phase is :playing { :paused } else { old @phase }
+
   if @phase is :playing { @phase = :paused }
 }
 
 pub fn App.play(edit self, move: Move) {
   claim if old @phase is not :playing { identical(self, old self) }
+  claim if old @phase is :playing { identical(@game, after_move(old @game, move)) }
+  claim @phase == old @phase
 
   if @phase is :playing { @game.play(move) }
 }
@@ -38,6 +69,10 @@ pub fn App.play(edit self, move: Move) {
 pub fn App.tick(edit self) {
   // No warning runs out during a pause.
   claim if old @phase is not :playing { identical(@game, old @game) }
+
+  // Otherwise the game takes exactly one tick.
+  claim if old @phase is :playing { identical(@game, after_tick(old @game)) }
+  claim @phase == old @phase or (old @phase is :playing and @phase is :over)
 
   if @phase is :ready | :paused { return }
   @ticks += 1

@@ -20,8 +20,13 @@ pub type Game {
   claim @line.heights[0] == 0 and @line.heights[span] == 0
   // The count starts again whenever the line is back inside, however briefly.
   claim if @ticks_outside > 0 { @line.is_outside() }
-  // Only a tick brings the collapse nearer.
-  claim every method except [tick] { @ticks_outside <= old @ticks_outside }
+  // Only a tick brings the collapse nearer, and only bringing the line back inside puts it off.
+  claim every method except [tick] {
+    @ticks_outside == if @line.is_outside() { old @ticks_outside } else { 0 }
+  }
+
+  // Only a tick moves a wagon or scores.
+  claim every method except [tick] { @traffic == old @traffic }
   // The collapse is final.
   claim every method {
     if (old self).has_fallen() { identical(self, old self) }
@@ -46,6 +51,7 @@ fn line_for(ballast: Ballast, traffic: Traffic) -> Line {
 
 pub fn Game.new(seed: Int) -> Game {
   claim result.ticks_outside == 0 and result.traffic.score == 0
+  claim result.traffic.wagons.is_empty()
 
   start = Ballast.new()
   road = Traffic.new()
@@ -66,8 +72,6 @@ pub fn Game.has_fallen(self) -> Bool {
 }
 
 pub fn Game.play(edit self, move: Move) {
-  claim @traffic == old @traffic
-
   if @has_fallen() { return }
   @ballast.apply(move)
   @line = line_for(@ballast, @traffic)
