@@ -24,6 +24,14 @@ pub type App {
     if old @phase is not :over { identical(@game, old @game) }
   }
 
+  // The best score is the highest that any game has ended with.
+  claim every method {
+    @best_score
+      == if @phase is :over { max(old @best_score, @game.traffic.score) } else { old @best_score }
+  }
+
+  claim if @phase is :over { @best_score >= @game.traffic.score }
+
 // For claims, which can't make a call that edits its argument.
 fn after_move(take current: Game, move: Move) -> Game {
   current.play(move)
@@ -37,6 +45,7 @@ fn after_tick(take current: Game) -> Game {
 
 pub fn App.new(seed: Int) -> App {
   claim result.phase is :ready and identical(result.game, Game.new(seed))
+  claim result.best_score == 0
 
   App { game: Game.new(seed), seed }
 }

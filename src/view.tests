@@ -154,3 +154,28 @@ test "the score is shown, and the best one outlasts a new arch" {
   shown = rig.press("\r")
   expect shown.contains("Carried across: 0 t") and shown.contains("Best: {score} t")
 }
+
+// Starts a game with these keys, leaves it to fall, and returns its score.
+fn Rig.play_out(edit self, keys: Str) -> Int {
+  _ = @press("\r" + keys)
+  while @app.phase is :playing { @app.tick() }
+  @app.game.traffic.score
+}
+
+test "a worse game leaves the best score alone" {
+  var rig = Rig.new()
+  best = rig.play_out("")
+  _ = rig.press("\r")
+  expect rig.play_out("aaaaawdd") < best
+  expect rig.screen().contains("Carried across: 0 t") and rig.screen().contains("Best: {best} t")
+  expect rig.press("\r").contains("Best: {best} t")
+}
+
+test "each new arch gets different traffic" {
+  var rig = Rig.new()
+  _ = rig.play_out("")
+  first = rig.app.game.traffic
+  _ = rig.press("\r")
+  _ = rig.play_out("")
+  expect rig.app.game.traffic != first
+}
