@@ -45,6 +45,19 @@ pub fn Ballast.apply(edit self, move: Move) {
     if stop != old @cart or move is :left | :right { @piles[stop] == (old @piles)[stop] }
   }
 
+  // Each move goes one stop or shifts one bag, whenever there's a stop to go to or a bag to shift.
+  claim @cart == match move {
+    :left => max(old @cart - 1, 0)
+    :right => min(old @cart + 1, 10)
+    :drop | :lift => old @cart
+  }
+
+  claim @carried == match move {
+    :drop => max(old @carried - 1, 0)
+    :lift => min(old @carried + min((old @piles)[old @cart], 1), 3)
+    :left | :right => old @carried
+  }
+
   if not @allows(move) { return }
   match move {
     :left => @cart -= 1

@@ -25,8 +25,9 @@ pub type Game {
     @ticks_outside == if @line.is_outside() { old @ticks_outside } else { 0 }
   }
 
-  // Only a tick moves a wagon or scores.
+  // Only a tick moves a wagon or scores, and only a move shifts the cart or a bag.
   claim every method except [tick] { @traffic == old @traffic }
+  claim every method except [play] { @ballast == old @ballast }
   // The collapse is final.
   claim every method {
     if (old self).has_fallen() { identical(self, old self) }
@@ -71,7 +72,15 @@ pub fn Game.has_fallen(self) -> Bool {
   @ticks_outside > warning_ticks
 }
 
+// For the claim below, which can't make a call that edits its argument.
+fn after_move(take ballast: Ballast, move: Move) -> Ballast {
+  ballast.apply(move)
+  ballast
+}
+
 pub fn Game.play(edit self, move: Move) {
+  claim if not (old self).has_fallen() { @ballast == after_move(old @ballast, move) }
+
   if @has_fallen() { return }
   @ballast.apply(move)
   @line = line_for(@ballast, @traffic)
@@ -79,7 +88,6 @@ pub fn Game.play(edit self, move: Move) {
 }
 
 pub fn Game.tick(edit self) {
-  claim @ballast == old @ballast
   claim if not (old self).has_fallen() {
     @ticks_outside == if @line.is_outside() { old @ticks_outside + 1 } else { 0 }
   }

@@ -66,6 +66,16 @@ test "it falls just when the line has been seen outside for 61 ticks" (
   }
 }
 
+test "each wagon sets out when and as the timetable says" (seed: Int) {
+  var game = Game.new(seed), schedule = Timetable.new(seed), expected = List<Wagon>()
+  while not game.has_fallen() {
+    game.tick()
+    for edit wagon in expected { wagon.ticks += 1 }
+    if schedule.tick() is some(wagon) { expected.push(wagon) }
+    expect game.traffic.wagons == expected
+  }
+}
+
 // The rest checks that the game rewards skill, with players who press five keys a second.
 
 type Player = idle | driver | porter

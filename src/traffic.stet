@@ -15,6 +15,9 @@ pub fn Wagon.progress(self) -> Int { @ticks / @pace - approach }
 
 // Its column, which is out of the arch's range while it's on a bank.
 pub fn Wagon.position(self) -> Int {
+  // It sets out 22 columns short of the bridge, and rolls one column in every `pace` ticks.
+  claim result == if @from is :left { @ticks / @pace - 22 } else { 60 + 22 - @ticks / @pace }
+
   // It reaches the far end just as it earns its score.
   claim (if @from is :left { result >= span } else { result <= 0 }) == (earned(self) > 0)
 
