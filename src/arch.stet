@@ -2,6 +2,7 @@
 //
 // Places along the bridge are columns, from 0 on the left bank to `span` on the right. Heights are
 // in millimeters above the two points where the arch meets the banks. Weights are in kilograms.
+part proofs/arch
 
 pub const span = 60
 pub const column_mm = 200
@@ -55,16 +56,33 @@ pub spec fn carries(line: Line, x: Int, load_kg: Int) -> Bool {
   -2 * line.thrust_kg < bend * line.thrust_kg - load_kg * column_mm < 2 * line.thrust_kg
 }
 
+// Says that the line is on average within a millimeter of the middle of the stone, whose 61 heights
+// add up to 179,950. Without this, even a flat line would carry any loads, given enough thrust.
+pub spec fn is_centered(line: Line) -> Bool { -61 <= line.heights.sum() - 179_950 <= 61 }
+
+// Says that the line never dips below the feet of the arch, or rises over six meters above them.
+pub spec fn is_in_sight(line: Line) -> Bool {
+  every height in line.heights { 0 <= height <= 6000 }
+}
+
 // A line of thrust is a beam's bending moment divided by the thrust, and any thrust balances the
 // loads. This takes the one that makes the line as high, on average, as the middle of the stone.
 pub fn line_under(loads: Loads) -> Line {
+  proved require every kg in loads { kg >= masonry_kg }
+
   claim result.heights[0] == 0 and result.heights[span] == 0
   claim every x in 1..span { carries(result, x, loads[x]) }
+  claim is_centered(result) and is_in_sight(result)
 
   moments = beam_moments(loads)
   middles = List.filled_by(span + 1, x => middle_mm(x))
+  proof total_of_middles(middles, span + 1)
+  prove middles.sum() == 179_950
+  proof at_least_the_bare_arch(moments, middles)
   thrust_kg: Thrust = moments.sum() * column_mm / (span * middles.sum())
+  prove thrust_kg >= 6000
   heights = moments.map(moment => (moment * column_mm).floor_div(span * thrust_kg))
+  proof scaled_to_the_stone(moments, thrust_kg, heights)
   Line { heights, thrust_kg }
 }
 

@@ -18,6 +18,7 @@ pub type Game {
   // The line balances all that's on the bridge now.
   claim every x in 1..span { arch.carries(@line, x, weight_kg(@ballast, @traffic, x)) }
   claim @line.heights[0] == 0 and @line.heights[span] == 0
+  claim arch.is_centered(@line) and arch.is_in_sight(@line)
   // The count starts again whenever the line is back inside, however briefly.
   claim if @ticks_outside > 0 { @line.is_outside() }
   // Only a tick brings the collapse nearer, and only bringing the line back inside puts it off.
@@ -44,6 +45,7 @@ spec fn weight_kg(ballast: Ballast, traffic: Traffic, x: Int) -> Int {
 fn line_for(ballast: Ballast, traffic: Traffic) -> Line {
   claim every x in 1..span { arch.carries(result, x, weight_kg(ballast, traffic, x)) }
   claim result.heights[0] == 0 and result.heights[span] == 0
+  claim arch.is_centered(result) and arch.is_in_sight(result)
 
   loads: Loads =
     List.filled_by(span + 1, x => arch.masonry_kg + ballast.kg_at(x) + traffic.kg_at(x))
