@@ -26,7 +26,8 @@ pub fn middle_mm(column: Column) -> Int { 5 * column * (span - column) }
 
 pub type Line {
   pub readonly heights: List<Int>,
-  pub readonly thrust_kg: Thrust,  // how hard the arch pushes the banks apart
+  pub readonly thrust_kg: Thrust,                  // how hard the arch pushes the banks apart
+  moments: ProofOnly<List<Int>> = proof_only([]),  // what the heights were scaled and rounded from
 } where heights.size == span + 1
 
 // Returns the bending moment in each column of a straight beam that rests on the two banks, in
@@ -56,6 +57,17 @@ pub spec fn carries(line: Line, x: Int, load_kg: Int) -> Bool {
   -2 * line.thrust_kg < bend * line.thrust_kg - load_kg * column_mm < 2 * line.thrust_kg
 }
 
+// Says that the line is rounded, by less than a millimeter, from one that holds up exactly
+// `load_kg` at column x. `carries` alone would let its small errors add up along the span.
+pub spec fn carries_exactly(line: Line, x: Int, load_kg: Int) -> Bool {
+  divisor = span * line.thrust_kg
+  line.moments.size == span + 1
+    and line.moments[0] == 0
+    and line.moments[span] == 0
+    and 2 * line.moments[x] - line.moments[x - 1] - line.moments[x + 1] == span * load_kg
+    and 0 <= line.moments[x] * column_mm - line.heights[x] * divisor < divisor
+}
+
 // Says that the line is on average within a millimeter of the middle of the stone, whose 61 heights
 // add up to 179,950. Without this, even a flat line would carry any loads, given enough thrust.
 pub spec fn is_centered(line: Line) -> Bool { -61 <= line.heights.sum() - 179_950 <= 61 }
@@ -72,6 +84,7 @@ pub fn line_under(loads: Loads) -> Line {
 
   claim result.heights[0] == 0 and result.heights[span] == 0
   claim every x in 1..span { carries(result, x, loads[x]) }
+  claim every x in 1..span { carries_exactly(result, x, loads[x]) }
   claim is_centered(result) and is_in_sight(result)
 
   moments = beam_moments(loads)
@@ -83,7 +96,7 @@ pub fn line_under(loads: Loads) -> Line {
   prove thrust_kg >= 6000
   heights = moments.map(moment => (moment * column_mm).floor_div(span * thrust_kg))
   proof scaled_to_the_stone(moments, thrust_kg, heights)
-  Line { heights, thrust_kg }
+  Line { heights, thrust_kg, moments: proof_only(moments) }
 }
 
 // How far the line is above the middle of the stone. It's negative where the line sags.

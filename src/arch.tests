@@ -32,7 +32,9 @@ test "weight on the far side bends the line back inside" {
 }
 
 test "weight on a bank does nothing" {
-  expect line_under(bridge_with([(0, 9000), (span, 2000)])) == line_under(bridge_with([]))
+  loaded = line_under(bridge_with([(0, 9000), (span, 2000)]))
+  bare = line_under(bridge_with([]))
+  expect loaded.heights == bare.heights and loaded.thrust_kg == bare.thrust_kg
 }
 
 test "the edge of the stone is inside, and a millimeter past it is outside" {

@@ -17,6 +17,9 @@ pub type Game {
 }
   // The line balances all that's on the bridge now.
   claim every x in 1..span { arch.carries(@line, x, weight_kg(@ballast, @traffic, x)) }
+  claim every x in 1..span {
+    arch.carries_exactly(@line, x, weight_kg(@ballast, @traffic, x))
+  }
   claim @line.heights[0] == 0 and @line.heights[span] == 0
   claim arch.is_centered(@line) and arch.is_in_sight(@line)
   // The count starts again whenever the line is back inside, however briefly.
@@ -44,6 +47,10 @@ spec fn weight_kg(ballast: Ballast, traffic: Traffic, x: Int) -> Int {
 
 fn line_for(ballast: Ballast, traffic: Traffic) -> Line {
   claim every x in 1..span { arch.carries(result, x, weight_kg(ballast, traffic, x)) }
+  claim every x in 1..span {
+    arch.carries_exactly(result, x, weight_kg(ballast, traffic, x))
+  }
+
   claim result.heights[0] == 0 and result.heights[span] == 0
   claim arch.is_centered(result) and arch.is_in_sight(result)
 
