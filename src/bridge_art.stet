@@ -23,7 +23,7 @@ pub fn is_stone(column: Column, level: Int) -> Bool {
 
 // The pixel that shows the line in this column. Rounding could put it on the wrong side of the
 // stone's edge, and then it's moved by one pixel, so that the player sees what the game judges.
-fn line_level(line: Line, column: Column) -> Int {
+pub fn line_level(line: Line, column: Column) -> Int {
   claim is_stone(column, result) == not line.is_outside_at(column)
   claim -1 <= result - line.heights[column].floor_div(200) <= 1
 
@@ -113,9 +113,27 @@ fn line_ink(line: Line, column: Column, is_flashing: Bool) -> Ink {
   if line.offset_mm(column).abs() > tight_mm { :tight_line } else { :line }
 }
 
+// Says that a pixel shows the line, and that it's off the stone and red just if the line is
+// outside.
+pub spec fn shows_line(canvas: Picture, line: Line, x: Column, level: Int) -> Bool {
+  picture.bottom <= level <= picture.top
+    and is_stone(x, level) == not line.is_outside_at(x)
+    and if line.is_outside_at(x) {
+      canvas.at(x, level) is :loose_line | :flash
+    } else {
+      canvas.at(x, level) is :line | :tight_line
+    }
+}
+
 // Paint this last, so that nothing hides it.
 pub fn paint_line(edit canvas: Picture, line: Line, is_flashing: Bool) {
-  for x in 0..=span {
+  proved require arch.is_in_sight(line)
+
+  claim every x in 0..=span { shows_line(canvas, line, x, line_level(line, x)) }
+
+  for x in 0..span + 1 {
+    invariant every done in 0..x { shows_line(canvas, line, done, line_level(line, done)) }
+
     level = line_level(line, x)
     for beside in [level - 1, level + 1] {
       if is_stone(x, beside) { canvas.set(x, beside, :glow) }
@@ -123,7 +141,10 @@ pub fn paint_line(edit canvas: Picture, line: Line, is_flashing: Bool) {
 
     // Where it's steep, it's drawn down to meet its neighbor, but never across the stone's edge.
     lower_neighbor = min(line_level(line, max(x - 1, 0)), line_level(line, min(x + 1, span)))
-    for joined in min(lower_neighbor + 1, level)..=level {
+    for joined in min(lower_neighbor + 1, level)..level + 1 {
+      invariant every done in 0..x { shows_line(canvas, line, done, line_level(line, done)) }
+      invariant if joined > level { shows_line(canvas, line, x, level) }
+
       if is_stone(x, joined) == is_stone(x, level) {
         canvas.set(x, joined, line_ink(line, x, is_flashing))
       }

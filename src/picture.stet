@@ -40,7 +40,7 @@ pub table Ink | shade: u8 | glyph: Str | tint: Color {
   flash       | 217       | "X"        | :red
 }
 
-fn Ink.is_line(self) -> Bool { self is :line | :tight_line | :loose_line | :flash }
+pub fn Ink.is_line(self) -> Bool { self is :line | :tight_line | :loose_line | :flash }
 
 // Whether the terminal has 256 colors.
 pub type Look = pixels | glyphs
@@ -50,11 +50,23 @@ pub type Zoom = Int where it >= 1
 type Label { x: Int, level: Int, text: Text }
 
 pub type Picture { inks: List<Ink>, labels: List<Label> = [] }
+  claim @inks.size == width * 2 * rows
 
 pub fn Picture.new() -> Picture { Picture { inks: List.filled(width * 2 * rows, Ink.blank) } }
 
 // Whatever falls outside the picture is left out.
 pub fn Picture.set(edit self, x: Int, level: Int, ink: Ink) {
+  claim every other_x in left..=right {
+    every other_level in bottom..=top {
+      @at(other_x, other_level)
+        == if other_x == x and other_level == level {
+          ink
+        } else {
+          (old self).at(other_x, other_level)
+        }
+    }
+  }
+
   if left <= x <= right and bottom <= level <= top { @inks[(top - level) * width + x - left] = ink }
 }
 
@@ -65,8 +77,22 @@ pub fn Picture.label(edit self, x: Int, level: Int, take text: Text) {
   @labels.push(Label { x, level, text })
 }
 
+spec fn is_in_square(place: Int, pixel: Int, zoom: Int) -> Bool {
+  pixel * zoom <= place < (pixel + 1) * zoom
+}
+
 // The upper and lower ink of a cell.
 fn Picture.cell(self, column: Int, row: Int, zoom: Zoom) -> (Ink, Ink) {
+  // Each pixel fills a square that's `zoom` columns wide and `zoom` half rows tall.
+  claim every x in left..=right {
+    every level in bottom..=top {
+      if is_in_square(column, x - left, zoom) {
+        (if is_in_square(2 * row, top - level, zoom) { result.0 == @at(x, level) })
+          and (if is_in_square(2 * row + 1, top - level, zoom) { result.1 == @at(x, level) })
+      }
+    }
+  }
+
   x = left + column / zoom
   (@at(x, top - 2 * row / zoom), @at(x, top - (2 * row + 1) / zoom))
 }

@@ -10,6 +10,13 @@ const rubble_ticks = 18
 
 // `ticks` is the time since the supports came out, and `ticks_fallen` the time since the collapse.
 pub fn paint(current: Game, ticks: Size, ticks_fallen: Size = 0) -> Picture {
+  // While the arch stands, nothing hides the line in any column.
+  claim if not current.has_fallen() {
+    every x in 0..=span {
+      bridge_art.shows_line(result, current.line, x, bridge_art.line_level(current.line, x))
+    }
+  }
+
   var canvas = Picture.new(), supports = Picture.new()
   bridge_art.paint_valley(edit canvas, ticks)
   bridge_art.paint_supports(edit supports)
