@@ -1,3 +1,5 @@
+import ./screen_check
+
 const left = "\x1b[D"
 const right = "\x1b[C"
 const up = "\x1b[A"
@@ -13,10 +15,12 @@ fn Rig.new(size: (Int, Int) = (80, 24), seed: Int = 1) -> Rig {
   rig
 }
 
-fn Rig.screen(edit self, look: Look = :glyphs) -> Text {
+fn Rig.frame(edit self, look: Look) -> Frame {
   edit state = @app
-  @session.render((edit provider) => with ui.View = edit provider { show(edit state, look) }).text()
+  @session.render((edit provider) => with ui.View = edit provider { show(edit state, look) })
 }
+
+fn Rig.screen(edit self, look: Look = :glyphs) -> Text { @frame(look).text() }
 
 fn Rig.press(edit self, keys: Str) -> Text {
   @session.send_keys(keys)
@@ -178,4 +182,50 @@ test "each new arch gets different traffic" {
   _ = rig.press("\r")
   _ = rig.play_out("")
   expect rig.app.game.traffic != first
+}
+
+// The smallest window for each zoom, and some with room to spare.
+const windows: List<(Int, Int)> = [(80, 24), (159, 50), (160, 45), (171, 65), (240, 66)]
+
+fn Rig.check_line(edit self, size: (Int, Int), look: Look) {
+  @session.resize(size)
+  screen_check.line_is_honest(@frame(look), look, @app.game.line)
+}
+
+test "the screen shows the line in the stone of a new arch" {
+  var rig = Rig.new()
+  rig.check_line(each(windows), each(Look.all))
+}
+
+test "the screen shows the line above and below the stone, whether or not it's flashing" {
+  var rig = Rig.new()
+
+  // Bring ten bags to the left haunch: the cart's two, the left bank's five and three from the
+  // right.
+  _ = rig.press("\raaass" + "aawwwddsss" + "aawwddss" + "ddddddddwwwaaaaaaaa")
+  for _ in 0..each(0, 4) { rig.app.tick() }
+  line = rig.app.game.line
+  expect line.offset_mm(12) > 500 and line.offset_mm(40) < -500
+  rig.check_line(each(windows), each(Look.all))
+}
+
+test "the screen shows the line honestly whatever is played" (
+  seed: Int,
+  steps: List<(Move, u8)>,
+  window: u8,
+  look: Look,
+) {
+  var rig = Rig.new(seed: seed)
+  rig.app.proceed()
+  for (move, ticks) in steps {
+    rig.app.play(move)
+
+    // Stop just short of the collapse, after which there's no line.
+    for _ in 0..ticks {
+      if rig.app.game.ticks_outside < 60 { rig.app.tick() }
+    }
+  }
+
+  rig.check_line(windows[window % windows.size], look)
+  expect rig.screen(look).contains(alarm) == rig.app.game.line.is_outside()
 }
