@@ -1,6 +1,7 @@
-// Games in particular states, for the tests of several modules.
+// For the tests of several modules: games in particular states, and a way to read a picture.
 import ./ballast { Move }
 import ./game { Game }
+import ./picture { Ink, Picture }
 
 // A game that nobody has played, on the first tick that finds the line outside.
 pub fn game_in_trouble(seed: Int) -> Game {
@@ -24,4 +25,11 @@ pub fn game_after(seed: Int, steps: [(Move, u8)]) -> Game {
   }
 
   current
+}
+
+// The columns that have this ink at any level, from left to right.
+pub fn columns_with(canvas: Picture, ink: Ink) -> List<Int> {
+  levels = List.filled_by(2 * picture.rows, i => picture.bottom + i)
+  columns = List.filled_by(picture.width, i => picture.left + i)
+  columns.filter(x => levels.any(level => canvas.at(x, level) == ink))
 }

@@ -60,6 +60,23 @@ test "a wagon's weight and direction show before it reaches the bridge" (seed: I
   expect glyph_rows(current)[0].trim() == label
 }
 
+test "every wagon on the bridge is drawn where it weighs, and no other is" (seed: Int) {
+  var current = Game.new(seed)
+  while not current.has_fallen() {
+    canvas = paint(current, 40)
+    for x in 0..=arch.span {
+      if current.traffic.kg_at(x) == 0 { continue }
+
+      // The middle of its load may be behind the cart, or the head of another wagon's horse.
+      expect canvas.at(x, bridge_art.deck_level + 4) is :cargo | :cart | :horse
+    }
+
+    drawn = helpers.columns_with(canvas, :cargo)
+    expect drawn.all(x => current.traffic.wagons.any(wagon => (wagon.position() - x).abs() <= 4))
+    for _ in 0..50 { current.tick() }
+  }
+}
+
 test "the numbers on the road account for every bag that's not in the cart" (moves: List<Move>) {
   current = helpers.game_after(1, moves.map(move => (move, u8(0))))
   road = glyph_rows(current)[(picture.top - bridge_art.deck_level) / 2]
