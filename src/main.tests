@@ -2,6 +2,9 @@
 import sockets { FakeSignals }
 import system { FakeEnv, FakeLog, FakeStdin, FakeStdout }
 import unix { FakeTerminal }
+import extra/tui
+import ./game { Game }
+import ./screen_check
 
 with Env = FakeEnv.new(),
   Log = FakeLog.new(),
@@ -44,4 +47,40 @@ test "the terminal is put back after SIGTERM" {
 test "it says so if there's no terminal" {
   Terminal.attached = false
   expect main() == 1 and Log.lines.any(line => line.contains("can't use the terminal"))
+}
+
+// What the terminal showed last, before the program put it back.
+fn last_screen() -> tui.Frame {
+  (drawn, _) = Stdout.out.cut_bytes("\x1b[?1049l")
+  var pane = tui.Pane.new(80, 24, 0)
+  _ = pane.push(drawn)
+  pane.frame(0)
+}
+
+// Runs main with these variables, and checks that it draws a new arch in this way.
+fn check_look(variables: [(Str, Str)], look: Look) {
+  for (name, value) in variables { Env.vars[name] = value }
+  Stdin.after(1s, "q")
+  expect main() == 0
+  expect last_screen().text().contains("▀") == (look is :pixels)
+  screen_check.line_is_honest(last_screen(), look, Game.new(1).line)
+}
+
+test "a terminal with 256 colors or more gets pixels" {
+  run_as_written()
+  check_look([("TERM", "xterm-256color"), ("COLORTERM", each("", "truecolor"))], :pixels)
+}
+
+test "a terminal with fewer colors gets characters" {
+  run_as_written()
+  check_look([("TERM", each("xterm", "vt100", "dumb"))], :glyphs)
+}
+
+test "NO_COLOR gets characters with no color, whatever the terminal can show" {
+  run_as_written()
+  colors = each("", "truecolor")
+  check_look([("TERM", "xterm-256color"), ("COLORTERM", colors), ("NO_COLOR", "1")], :glyphs)
+  for row in last_screen().runs() {
+    expect row.all(run => run.style.color is :usual and run.style.background is :usual)
+  }
 }
