@@ -84,3 +84,32 @@ test "NO_COLOR gets characters with no color, whatever the terminal can show" {
     expect row.all(run => run.style.color is :usual and run.style.background is :usual)
   }
 }
+
+// Parks the full cart on the left haunch, which is more than the bare arch can take.
+const overload = "\raaaaawdd"
+
+test "on a terminal, the warning still shows after three seconds, and the arch then falls" {
+  run_as_written()
+  (waited, expected) = each((3s, "THE LINE IS OUTSIDE"), (3100ms, "The arch has fallen"))
+  Stdin.after(1s, overload)
+  Stdin.after(1s + waited, "q")
+  expect main() == 0 and last_screen().text().contains(expected)
+}
+
+fn resize_after(time: Duration, columns: Int, rows: Int) {
+  Terminal.after(time, columns, rows)
+  Signals.after(time, :winch)
+}
+
+test "shrinking the terminal holds the warning, whatever is typed meanwhile" {
+  run_as_written()
+  Stdin.after(1s, overload)
+  resize_after(2025ms, 60, 20)
+  Stdin.after(3s, overload + "ss")
+  resize_after(10s, 80, 24)
+  Stdin.after(20s, "q")
+  expect main() == 0
+  shown = last_screen().text()
+  expect shown.contains("PAUSED") and shown.contains("Collapse in 2.0 s")
+  expect shown.contains("Cart: 3/3")
+}

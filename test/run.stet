@@ -20,15 +20,23 @@ fn main() {
   options = exec.Start {
     input: :terminal,
     output: :terminal,
-    rows: 24,
-    columns: 80,
+    rows: 20,
+    columns: 60,
     input_permit: exec.any_input(),
   }
 
   :started(child) = exec.start(program, options) else panic("it didn't start")
   terminal = Exec.stream(child, :input) else panic("it has no terminal")
   var screen = tui.Pane.new(80, 24, 0)
-  wait_for(terminal, edit screen, "HOLD THE ARCH UP")
+  wait_for(terminal, edit screen, "The game is waiting for a window")
+
+  // Keys do nothing while it's too small. The Ctrl-L redraws it, which shows that they've been
+  // read.
+  screen = tui.Pane.new(80, 24, 0)
+  terminal.add("\raaaaawddss\x0c".bytes)
+  wait_for(terminal, edit screen, "The game is waiting for a window")
+  if Exec.resize(terminal, 24, 80) is not :done { panic("the terminal wasn't resized") }
+  wait_for(terminal, edit screen, "Enter knocks out the supports")
 
   // Fill the cart on the left bank, and park it on the haunch, which the bare arch can't take.
   terminal.add("\raaaaaw".bytes)
