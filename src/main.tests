@@ -113,3 +113,18 @@ test "shrinking the terminal holds the warning, whatever is typed meanwhile" {
   expect shown.contains("PAUSED") and shown.contains("Collapse in 2.0 s")
   expect shown.contains("Cart: 3/3")
 }
+
+test "the traffic comes from a random seed" {
+  run_as_written()
+  seed = each(1..=6)
+  Random.below.answer_next(seed)
+  Stdin.after(1s, "\r")
+  Stdin.after(1200ms, "q")
+  expect main() == 0
+
+  var expected = Game.new(seed)
+  expected.tick()
+  wagon = expected.traffic.wagons[0]
+  label = if wagon.from is :left { "{wagon.tonnes}t»" } else { "«{wagon.tonnes}t" }
+  expect last_screen().text().contains(label)
+}

@@ -33,3 +33,30 @@ test "a label is cut at the edge, and doesn't hide the line" {
   picture.label(left + 1, top, "abcde")
   expect first_row(picture) == "bXde"
 }
+
+test "a label hides no ink of the line, in either half of a cell" {
+  var picture = Picture.new()
+  picture.set(0, top - each(0, 1), each(Ink.line, :tight_line, :loose_line, :flash))
+  look = each(Look.all)
+  unlabeled = picture.to_frame(look, 1).runs()
+  picture.label(0, top, "7")
+  expect picture.to_frame(look, 1).runs() == unlabeled
+}
+
+test "a label can be read, and stays on its pixel at any zoom" {
+  var picture = Picture.new()
+  picture.set(6, 28, :road)
+  picture.label(6, 28, "7")
+  zoom = each(1, 2, 3)
+  frame = picture.to_frame(:pixels, zoom)
+  row = frame.text().lines()[5 * zoom].char_list()
+  expect row.find('7').map(column => left + column / zoom) == 6
+  digit = frame.runs()[5 * zoom].first_where(run => run.text == "7") else panic("it's not there")
+  expect digit.style.color != digit.style.background
+}
+
+test "whatever has weight looks different from what's behind it" {
+  ink = each(Ink.cargo, :wheel, :cart, :cart_wheel, :bag, :dark_bag)
+  behind = each(Ink.sky, :star, :road)
+  expect ink.shade != behind.shade and ink.glyph != behind.glyph and Int(ink) > Int(behind)
+}

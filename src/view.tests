@@ -64,6 +64,24 @@ test "arrows, WASD and HJKL all drive, drop and lift" {
   expect state.cart == 4 and state.carried == 1 and state.piles[3] == 1
 }
 
+test "other keys do nothing" {
+  var rig = Rig.new()
+  expect rig.press("p").contains("Enter knocks out the supports")
+  started = rig.press("\r")
+  expect rig.press(each("x", "\t", "\r", "\x01", "\x1bs")) == started
+}
+
+test "the supports fall away on the screen, and so does the arch" {
+  var rig = Rig.new()
+  expect rig.screen().contains("+")
+  _ = rig.press("\raaaaawdd")
+  expect not rig.wait(30).contains("+")
+
+  // The crown is in the upper half of the screen, and the rubble ends up in the lower.
+  expect rig.wait(31).lines()[..12].any(row => row.contains("░"))
+  expect not rig.wait(60).lines()[..12].any(row => row.contains("░"))
+}
+
 test "the warning counts down on the screen for three seconds before the collapse" {
   var rig = overloaded()
   expect rig.screen().contains("Collapse in 3.0 s")
@@ -74,6 +92,16 @@ test "the warning counts down on the screen for three seconds before the collaps
 
   expect rig.screen().contains("Collapse in 0.0 s")
   expect rig.wait(1).contains("The arch has fallen")
+}
+
+test "the warning stands out, even without color, and its bar runs down" {
+  var rig = overloaded()
+  (ticks, blocks) = each((0, 20), (30, 10), (59, 1), (60, 0))
+  _ = rig.wait(ticks)
+  row = rig.frame(each(Look.all)).runs()[1]
+  banner = row.first_where(run => run.text.contains(alarm)) else panic("there's no warning")
+  expect banner.style == Style { color: :red, bold: true, reverse: true }
+  expect banner.text.count("■") == blocks
 }
 
 test "the warning goes when the line comes back" {
@@ -172,6 +200,7 @@ test "a worse game leaves the best score alone" {
   _ = rig.press("\r")
   expect rig.play_out("aaaaawdd") < best
   expect rig.screen().contains("Carried across: 0 t") and rig.screen().contains("Best: {best} t")
+  expect rig.screen().contains("You carried 0 tonnes")
   expect rig.press("\r").contains("Best: {best} t")
 }
 
