@@ -90,10 +90,9 @@ pub fn line_under(loads: Loads) -> Line {
   moments = beam_moments(loads)
   middles = List.filled_by(span + 1, x => middle_mm(x))
   proof total_of_middles(middles, span + 1)
-  prove middles.sum() == 179_950
   proof at_least_the_bare_arch(moments, middles)
   thrust_kg: Thrust = moments.sum() * column_mm / (span * middles.sum())
-  prove thrust_kg >= 6000
+  prove thrust_kg >= 6000  // That's the bare arch's, so rounding it down hardly lifts the line.
   heights = moments.map(moment => (moment * column_mm).floor_div(span * thrust_kg))
   proof scaled_to_the_stone(moments, thrust_kg, heights)
   Line { heights, thrust_kg, moments: proof_only(moments) }

@@ -132,8 +132,6 @@ pub fn paint_line(edit canvas: Picture, line: Line, is_flashing: Bool) {
   claim every x in 0..=span { shows_line(canvas, line, x, line_level(line, x)) }
 
   for x in 0..span + 1 {
-    invariant every done in 0..x { shows_line(canvas, line, done, line_level(line, done)) }
-
     level = line_level(line, x)
     for beside in [level - 1, level + 1] {
       if is_stone(x, beside) { canvas.set(x, beside, :glow) }

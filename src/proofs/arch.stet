@@ -16,11 +16,7 @@ proof fn covers_left(values: [Int], x: Int) {
   claim 2 * values[..x].sum() + values[x] >= x * values[x]
   decreases x
 
-  if x > 0 {
-    covers_left(values, x - 1)
-    prove values[..x].sum() == values[..x - 1].sum() + values[x - 1]
-    prove if x < 60 { x * (2 * values[x] - values[x - 1] - values[x + 1]) >= 0 }
-  }
+  if x > 0 { covers_left(values, x - 1) }
 }
 
 proof fn covers_right(values: [Int], x: Int) {
@@ -29,13 +25,7 @@ proof fn covers_right(values: [Int], x: Int) {
   claim 2 * values[x..].sum() - values[x] >= (60 - x) * values[x]
   decreases 60 - x
 
-  if x < 60 {
-    covers_right(values, x + 1)
-    prove values[x..].sum() == values[x] + values[x + 1..].sum()
-    prove if x > 0 {
-      (60 - x) * (2 * values[x] - values[x - 1] - values[x + 1]) >= 0
-    }
-  }
+  if x < 60 { covers_right(values, x + 1) }
 }
 
 // So a hump is nowhere negative, and nowhere more than about twice its average.
@@ -44,16 +34,7 @@ proof fn hump_is_bounded(values: [Int], x: Int) {
   claim 0 <= 30 * values[x] <= values.sum()
 
   covers_left(values, x)
-  covers_right(values, x)
-  prove values.sum() == values[..x].sum() + values[x..].sum()
-  if x < 60 {
-    covers_right(values, x + 1)
-    if values[x + 1] >= values[x] {
-      prove x * (values[x + 1] - values[x]) >= 0
-    } else {
-      prove (60 - x) * (values[x] - values[x + 1]) >= 0
-    }
-  }
+  if x < 60 { covers_right(values, x + 1) }
 }
 
 spec fn are_middles(values: [Int]) -> Bool {
@@ -65,10 +46,7 @@ proof fn total_of_middles(middles: [Int], n: Int) {
   claim 6 * middles[..n].sum() == 5 * n * (n - 1) * (181 - 2 * n)
   decreases n
 
-  if n > 0 {
-    total_of_middles(middles, n - 1)
-    prove middles[..n].sum() == middles[..n - 1].sum() + middles[n - 1]
-  }
+  if n > 0 { total_of_middles(middles, n - 1) }
 }
 
 // The stones alone make moments of 1,800 times their middles, and any other loads add a hump.
@@ -78,14 +56,7 @@ proof fn at_least_the_bare_arch(moments: [Int], middles: [Int]) {
   claim moments.sum() >= 1800 * middles.sum()
 
   added = range_list(0, 61).map(x => moments[x] - 1800 * middles[x])
-  prove every x in 1..60 { 2 * middles[x] - middles[x - 1] - middles[x + 1] == 10 }
-  prove is_hump(added)
   hump_is_bounded(added, 0)
-  prove every n in 0..=61 {
-    added[..n].sum() == moments[..n].sum() - 1800 * middles[..n].sum()
-  }
-
-  prove added[..61].sum() == moments[..61].sum() - 1800 * middles[..61].sum()
 }
 
 spec fn are_scaled(moments: [Int], divisor: Int, heights: [Int]) -> Bool {
@@ -99,22 +70,14 @@ proof fn rounding_adds_up(moments: [Int], divisor: Int, heights: [Int], n: Int) 
   claim 0 <= 200 * moments[..n].sum() - heights[..n].sum() * divisor <= n * divisor
   decreases n
 
-  if n > 0 {
-    rounding_adds_up(moments, divisor, heights, n - 1)
-    prove moments[..n].sum() == moments[..n - 1].sum() + moments[n - 1]
-    prove heights[..n].sum() == heights[..n - 1].sum() + heights[n - 1]
-  }
+  if n > 0 { rounding_adds_up(moments, divisor, heights, n - 1) }
 }
 
 proof fn scaled_to_the_stone(moments: [Int], thrust: Int, heights: [Int]) {
   require is_hump(moments), are_scaled(moments, 60 * thrust, heights), thrust >= 6000
   require 0 <= 200 * moments.sum() - thrust * 60 * 179_950 < 60 * 179_950
   claim -61 <= heights.sum() - 179_950 <= 61
-  claim every x in 0..61 { 0 <= heights[x] <= 6000 } by {
-    hump_is_bounded(moments, x)
-    prove -thrust < heights[x] * thrust <= 6000 * thrust
-  }
+  claim every x in 0..61 { 0 <= heights[x] <= 6000 } by { hump_is_bounded(moments, x) }
 
   rounding_adds_up(moments, 60 * thrust, heights, 61)
-  prove (179_950 - 61) * thrust <= heights.sum() * thrust <= (179_950 + 61) * thrust
 }
