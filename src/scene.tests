@@ -28,6 +28,12 @@ test "the line is honest whatever is played" (seed: Int, steps: List<(Move, u8)>
   if not current.has_fallen() { check_line_is_honest(current) }
 }
 
+test "the line flashes while it's outside" {
+  current = helpers.game_in_trouble(1)
+  steady = helpers.columns_with(paint(current, 40), :loose_line)
+  expect steady.size > 0 and helpers.columns_with(paint(current, 44), :flash) == steady
+}
+
 test "the stone is painted just where the line counts as inside" {
   var canvas = Picture.new()
   bridge_art.paint_bridge(edit canvas)
