@@ -7,41 +7,56 @@ import ./main
 
 const step = 10ms
 
+data Packet { due: MonotonicTime, bytes: List<u8> }
+
 // The player's terminal.
 type Remote {
   program: HostProcess,
   screen: Text = "",
   time_warned: Duration = 0s,  // how long the screen has shown a warning
+  latency: Duration,           // how long output takes to reach it
   pane: tui.Pane,
-  delivered: Size = 0,  // the bytes of output that the terminal has had
+  in_flight: Deque<Packet> = Deque(),
+  sent: Size = 0,  // the bytes of output that have set out
 }
 
 // Starts the program, and waits for its first screen.
-fn Remote.new() -> Remote {
+fn Remote.new(latency: Duration = 0s) -> Remote {
   var remote = Remote {
     program: start_command("", has_terminal: true),
+    latency,
     pane: tui.Pane.new(80, 24, 0),
   }
 
-  remote.watch(1s)
+  remote.watch(1s + latency)
   expect remote.screen.contains("Enter knocks out the supports")
   remote
 }
 
-// Lets time pass while nothing reaches the terminal.
+// Lets time pass while nothing reaches the terminal. A warning that's stuck on the screen is little
+// use, so it counts for no more than half a second and a tick.
 fn Remote.freeze(edit self, time: Duration) {
   _ = tasks.sleep(time)
-  if @screen.contains("THE LINE IS OUTSIDE") { @time_warned += time }
+  if @screen.contains("THE LINE IS OUTSIDE") { @time_warned += min(time, 550ms) }
 }
 
 // Lets time pass while the terminal shows the output, and answers any questions in it.
 fn Remote.watch(edit self, time: Duration) {
   for _ in 0..time.ms() / step.ms() {
     output = @program.terminal_output()
-    if output.size > @delivered {
-      @program.type_text(@pane.push(output.bytes[@delivered..]))
-      @delivered = output.size
+    if output.size > @sent {
+      @in_flight.push_back(Packet {
+        due: Clock.monotonic() + @latency,
+        bytes: output.bytes[@sent..],
+      })
+
+      @sent = output.size
+    }
+
+    while @in_flight.first() is some(packet) and packet.due <= Clock.monotonic() {
+      @program.type_text(@pane.push(packet.bytes))
       @screen = @pane.frame(0).text()
+      _ = @in_flight.pop_front()
     }
 
     @freeze(step)
@@ -60,5 +75,49 @@ test "a frozen connection doesn't use up the warning" with scenarios {
     expect player.screen.contains("THE LINE IS OUTSIDE")
     player.watch(300ms)
     expect player.screen.contains("The arch has fallen")
+  })
+}
+
+// Checks that the arch falls within this time, and only after a warning that was on the screen for
+// three seconds, to within a tick.
+fn Remote.check_collapse(edit self, limit: Duration) {
+  deadline = Clock.monotonic() + limit
+  while not @screen.contains("The arch has fallen") {
+    expect Clock.monotonic() < deadline
+    @watch(step)
+  }
+
+  expect @time_warned >= 3s - 50ms
+}
+
+// Times in hundredths of a second.
+data Outage { after: u8, length: Length }
+type Length = Int where 0 <= it <= 600
+type Outages = List<Outage> where 1 <= it.size <= 3
+
+test "the whole warning is seen, however slow the connection is and whenever it freezes" (
+  latency: u8,
+  outages: Outages,
+) with scenarios {
+  set_time_limit(120s)
+  scenarios.run(main.main, autostart: false, () => {
+    var player = Remote.new(step * Int(latency))
+    player.program.type_text(overload)
+    for outage in outages {
+      player.watch(step * Int(outage.after))
+      player.freeze(step * outage.length)
+    }
+
+    player.check_collapse(4s + player.latency * 10)
+  })
+}
+
+test "the whole warning is seen if a wagon brings it on during a freeze" with scenarios {
+  set_time_limit(120s)
+  scenarios.run(main.main, autostart: false, () => {
+    var player = Remote.new()
+    player.program.type_text("\r")
+    player.freeze(3m)
+    player.check_collapse(3m)
   })
 }
