@@ -27,6 +27,10 @@
 - The game pauses as soon as the window is too small, and stays paused until the player carries on
   in one that's large enough. While it's too small, the keys do nothing but quit.
 - If the computer stalls or the program is suspended, the game loses that time and doesn't catch up.
+- The game stands still while the terminal is over half a second behind, and a new warning waits
+  until the terminal has shown it. It then goes on by itself, with no pause.
+- Quitting or suspending waits up to a second for the terminal to catch up, and drops any keys that
+  are typed meanwhile.
 - In a window with room for it, the picture is drawn two or more times as large.
 - With fewer than 256 colors, or with NO_COLOR, it's drawn in characters, and the line is `X` where
   it's outside.

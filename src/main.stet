@@ -7,6 +7,7 @@ import screen_io { ScreenIo }
 import terminal
 import extra/term_ui as ui
 import ./app { App }
+import ./link { Link }
 import ./picture { Look }
 import ./view
 
@@ -16,15 +17,24 @@ data Options is cli.Cli {}
 // How long the program has to finish after a signal such as SIGTERM.
 const time_to_stop = 5s
 
-// Takes over the terminal, runs the view until it ends, and then puts the terminal back.
-fn run_on_screen() -> ui.Ending {
+fn run_view() -> ui.Ending {
   var app = App.new(Random.below(Int.max_value()))
   look: Look = if terminal.palette(:output) is :ansi256 | :true_color { :pixels } else { :glyphs }
   options = ui.Options { uses_mouse: false }
-  (ending, received) = terminal.full_screen(time_to_stop, screen => with ScreenIo = screen.io() {
+  ending = with ScreenIo = link.Watched {} {
     ui.run(edit app, options, (edit draft, edit provider) => with ui.View = edit provider {
-      view.show(edit draft, look)
+      view.show(edit draft, look, Link.lag(Clock.monotonic()))
     })
+  }
+
+  link.settle()
+  ending
+}
+
+// Takes over the terminal, runs the view until it ends, and then puts the terminal back.
+fn run_on_screen() -> ui.Ending {
+  (ending, received) = terminal.full_screen(time_to_stop, screen => {
+    with ScreenIo = screen.io(), Link = link.Receipts.new() { run_view() }
   })
 
   // If a signal stopped the program, it exits by that signal once main has returned.

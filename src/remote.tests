@@ -121,3 +121,40 @@ test "the whole warning is seen if a wagon brings it on during a freeze" with sc
     player.check_collapse(3m)
   })
 }
+
+test "a round trip of under half a second doesn't slow the warning once it has begun"
+    with scenarios {
+  scenarios.run(main.main, autostart: false, () => {
+    var player = Remote.new(each(0s, 100ms, 450ms))
+    player.program.type_text(overload)
+    player.check_collapse(5s)
+    expect player.time_warned <= 3100ms + player.latency
+  })
+}
+
+test "the game carries on after a resize if the terminal's answers were lost" with scenarios {
+  scenarios.run(main.main, autostart: false, () => {
+    var player = Remote.new()
+    player.program.type_text(overload)
+    player.freeze(2s)
+    player.sent = player.program.terminal_output().size
+    player.program.resize(80, 24)
+    player.check_collapse(4s)
+  })
+}
+
+test "no answer is left over for the shell, however the game is left" with scenarios {
+  scenarios.run(main.main, autostart: false, () => {
+    var player = Remote.new(300ms)
+    player.program.type_text("\r")
+    player.watch(1s)
+    if each("q", "\x03", none) is some(key) {
+      player.program.type_text(key)
+    } else {
+      player.program.signal(:term)
+    }
+
+    while player.program.exit_code() is none { player.watch(step) }
+    for packet in player.in_flight { expect player.pane.push(packet.bytes) == "" }
+  })
+}

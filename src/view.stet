@@ -10,6 +10,9 @@ import ./scene
 // The score and the message go above the picture, and the keys below it.
 const text_rows = 3
 
+// How far the game may run ahead of the terminal. It's enough for most connections' round trips.
+const max_lag = 500ms
+
 table move_for(key: tui.Key) -> Move? {
   :left or :char('a') or :char('h')  => :left
   :right or :char('d') or :char('l') => :right
@@ -26,23 +29,31 @@ table key_help(phase: Phase) -> Str {
 }
 
 // This runs again after every key or timer, so the state changes only inside a handler, or in a way
-// that's safe to repeat.
-pub fn show(edit app: App, look: Look) {
+// that's safe to repeat. `lag` is how far the terminal is behind, or none if it's up to date.
+pub fn show(edit app: App, look: Look, lag: Duration? = none) {
   ui.with_size((columns, rows) => {
     // It's none if the picture doesn't fit.
     fitting_zoom = Zoom.of(min(columns / picture.width, (rows - text_rows) / picture.rows))
     if fitting_zoom is some(zoom) {
-      show_game(edit app, look, zoom)
+      show_game(edit app, look, zoom, lag)
     } else {
       ask_for_room(edit app)
     }
   })
 }
 
-fn show_game(edit app: App, look: Look, zoom: Zoom) {
+fn show_game(edit app: App, look: Look, zoom: Zoom, lag: Duration?) {
   ui.intercept_keys(event => event is :key(key, :plain) and handle_key(edit app, key))
-  if app.phase is :playing | :over and ui.every("tick", game.tick_length) { app.tick() }
+  if app.phase is :playing | :over and ui.every("tick", game.tick_length) {
+    if not waits_for_terminal(app.game, lag) { app.tick() }
+  }
+
   ui.canvas((edit frame) => draw(edit frame, app, look, zoom))
+}
+
+// The game stands still while the terminal is far behind, and until it has shown a new warning.
+fn waits_for_terminal(current: Game, lag: Duration?) -> Bool {
+  lag is some(time) and (time > max_lag or current.ticks_outside == 1)
 }
 
 fn ask_for_room(edit app: App) {

@@ -8,10 +8,12 @@ import tasks
 import extra/tui
 
 // Plays the program's output on `screen`, which is a terminal emulator, until that shows `text`.
+// The emulator's answers go back to the program.
 fn wait_for(terminal: net.Conn, edit screen: tui.Pane, text: Str) {
   while not screen.frame(0).text().contains(text) {
     output = tasks.limit_waits(10s, () => terminal.next()) catch _ { none }
-    _ = screen.push(output else panic("it didn't show {text}, but {screen.frame(0).text()}"))
+    drawn = output else panic("it didn't show {text}, but {screen.frame(0).text()}")
+    terminal.add(screen.push(drawn).bytes)
   }
 }
 
@@ -41,13 +43,16 @@ fn main() {
   // Fill the cart on the left bank, and park it on the haunch, which the bare arch can't take.
   terminal.add("\raaaaaw".bytes)
   wait_for(terminal, edit screen, "Cart: 3/3")
-  parked = Clock.monotonic()
   terminal.add("\x1b[C\x1b[C".bytes)
+
+  // The terminal freezes for longer than a warning, which then has to be shown in full.
+  _ = tasks.sleep(4s)
+  thawed = Clock.monotonic()
   wait_for(terminal, edit screen, "THE LINE IS OUTSIDE THE STONE")
   wait_for(terminal, edit screen, "The arch has fallen")
 
-  // The warning is 60 beats of 50 ms, and the first may be an overdue one that runs after the key.
-  if Clock.monotonic() - parked < 3s - 50ms { panic("the warning was cut short") }
+  // The warning is 60 beats of 50 ms, and the first may be an overdue one that runs at once.
+  if Clock.monotonic() - thawed < 3s - 50ms { panic("the warning was cut short") }
   terminal.add("\r".bytes)
   wait_for(terminal, edit screen, "Enter knocks out the supports")
   terminal.add("q".bytes)

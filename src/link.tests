@@ -1,0 +1,30 @@
+// A terminal that has answered once, and has since been sent three frames, a second apart.
+fn three_behind(start: MonotonicTime) -> Receipts {
+  var receipts = Receipts.new()
+  _ = receipts.ask(start)
+  receipts.hear("\x1b[0n")
+  for i in 0..3 { expect receipts.ask(start + 1s * i) == "\x1b[5n" }
+  receipts
+}
+
+test "each answer confirms one frame, among any keys and however the input is split" {
+  start = Clock.monotonic()
+  var receipts = three_behind(start)
+  keys = each("", "a", "n", "\x1b", "\x1b[", "\x1b[D")
+  input = keys + "\x1b[0n" + keys
+  split = each(0..=input.size)
+  for expected in [3s, 2s, 1s] {
+    expect receipts.lag(start + 3s) == expected
+    receipts.hear(input[..split])
+    receipts.hear(input[split..])
+  }
+
+  expect receipts.lag(start + 3s) is none
+}
+
+test "a terminal that never answers is asked once, and isn't waited for" {
+  start = Clock.monotonic()
+  var receipts = Receipts.new()
+  expect receipts.ask(start) != "" and receipts.ask(start + 1s) == ""
+  expect receipts.lag(start + 1m) is none
+}
