@@ -82,3 +82,10 @@ test "a pile's number is under it" (moves: List<Move>) {
     expect road[at - 1..at + 1].trim() == if pile == 0 { "" } else { "{pile}" }
   }
 }
+
+test "both weights can be read as two wagons pass" {
+  var canvas = Picture.new()
+  paint_wagon(edit canvas, Wagon { tonnes: 8, from: :right, pace: 1, ticks: traffic.approach + 30 })
+  paint_wagon(edit canvas, Wagon { tonnes: 2, from: :left, pace: 1, ticks: traffic.approach + 32 })
+  expect canvas.to_frame(:glyphs, 1).text().lines()[0].words().list() == ["«8t", "2t»"]
+}
