@@ -89,3 +89,22 @@ test "both weights can be read as two wagons pass" {
   paint_wagon(edit canvas, Wagon { tonnes: 2, from: :left, pace: 1, ticks: traffic.approach + 32 })
   expect canvas.to_frame(:glyphs, 1).text().lines()[0].words().list() == ["«8t", "2t»"]
 }
+
+// How far a wagon has come, while it's on the bridge, or from when it sets out.
+type OnBridge = Int where traffic.approach <= it < traffic.approach + 60
+type OnItsWay = Int where 0 <= it < traffic.approach + 60
+type Weight = Int where 1 <= it <= 999
+
+test "the weights at the top are those of the wagons, wherever the two are" (
+  first: (Weight, Side, OnBridge),
+  second: (Weight, Side, OnItsWay),
+) {
+  var canvas = Picture.new(), expected = List<Text>()
+  for (tonnes, from, ticks) in [second, first] {
+    paint_wagon(edit canvas, Wagon { tonnes, from, pace: 1, ticks })
+    expected.push(if from is :left { "{tonnes}t»" } else { "«{tonnes}t" })
+  }
+
+  row = canvas.to_frame(:glyphs, 1).text().lines()[0].words().map(word => "{word}")
+  expect row.sorted() == expected.sorted()
+}

@@ -60,3 +60,15 @@ test "whatever has weight looks different from what's behind it" {
   behind = each(Ink.sky, :star, :road)
   expect ink.shade != behind.shade and ink.glyph != behind.glyph and Int(ink) > Int(behind)
 }
+
+// They're close together, and a cell covers two of their levels.
+data Tag { x: Nearby, depth: Nearby, number: u16 }
+type Nearby = Int where 0 <= it <= 3
+type Tags = List<Tag> where it.size <= 6
+
+test "labels can all be read, however they're crowded" (tags: Tags) {
+  var picture = Picture.new()
+  for tag in tags { picture.label(tag.x, top - tag.depth, "{tag.number}") }
+  shown = picture.to_frame(:glyphs, each(1, 2, 3)).text()
+  expect shown.words().map(word => "{word}").sorted() == tags.map(tag => "{tag.number}").sorted()
+}
