@@ -22,7 +22,8 @@
 - The cart and the wagons pass each other freely, and wagons never stop.
 - A move that can't be made, such as a drop from an empty cart, does nothing.
 - Wagons come from either bank at random. They get heavier without limit and closer together, but
-  every fourth is light and quick. Each one's weight shows at the top before it arrives.
+  every fourth is light and quick. Each one's weight shows at the top before it arrives. As two pass,
+  their weights stand side by side.
 - A wagon that's on the bridge when it falls scores nothing.
 - The game pauses as soon as the window is too small, and stays paused until the player carries on
   in one that's large enough. While it's too small, the keys do nothing but quit.

@@ -72,7 +72,8 @@ pub fn Picture.set(edit self, x: Int, level: Int, ink: Ink) {
 
 pub fn Picture.at(self, x: Int, level: Int) -> Ink { @inks[(top - level) * width + x - left] }
 
-// Centers a word on a pixel. It never hides the line of thrust.
+// Centers a word on a pixel, or moves it right if that would touch another. It never hides the line
+// of thrust.
 pub fn Picture.label(edit self, x: Int, level: Int, take text: Text) {
   @labels.push(Label { x, level, text })
 }
@@ -115,14 +116,31 @@ pub fn Picture.to_frame(self, look: Look, zoom: Zoom) -> Frame {
     }
   }
 
-  for label in @labels { @put_label(edit frame, label, look, zoom) }
+  @put_labels(edit frame, look, zoom)
   frame
 }
 
-fn Picture.put_label(self, edit frame: Frame, label: Label, look: Look, zoom: Zoom) {
-  row = (top - label.level) * zoom / 2
-  first = (label.x - left) * zoom + zoom / 2 - label.text.char_count() / 2
-  for i, letter in label.text.char_list() {
+fn Picture.put_labels(self, edit frame: Frame, look: Look, zoom: Zoom) {
+  var first_free = Map<Int, Int>()  // in each row that has a label so far
+  for label in @labels.sorted_by(label => label.x) {
+    row = (top - label.level) * zoom / 2
+    centered = (label.x - left) * zoom + zoom / 2 - label.text.char_count() / 2
+    first = max(centered, first_free.get(row) else centered)
+    first_free[row] = first + label.text.char_count() + 1
+    @put_word(edit frame, first, row, label.text, look, zoom)
+  }
+}
+
+fn Picture.put_word(
+  self,
+  edit frame: Frame,
+  first: Int,
+  row: Int,
+  word: Str,
+  look: Look,
+  zoom: Zoom,
+) {
+  for i, letter in word.char_list() {
     if not 0 <= first + i < frame.columns { continue }
     (upper, lower) = @cell(first + i, row, zoom)
     if upper.is_line() or lower.is_line() { continue }
