@@ -21,6 +21,7 @@
 - The first and last of the cart's eleven stops are on the banks, where weight does nothing.
 - The cart and the wagons pass each other freely, and wagons never stop.
 - A move that can't be made, such as a drop from an empty cart, does nothing.
+- Capital letters do nothing, so with Caps Lock on, neither `p` nor `q` works.
 - Wagons come from either bank at random. They get heavier without limit and closer together, but
   every fourth is light and quick. Each one's weight shows at the top before it arrives. As two pass,
   their weights stand side by side.
