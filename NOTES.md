@@ -1,12 +1,5 @@
 # Notes
 
-## Open questions about the spec
-- A real arch stands if any line of thrust fits in its stones, and the spec speaks of one line. The
-  game shows and judges the one that runs from bank to bank through the middle of the end stones,
-  and is on average as high as the middle of the stones.
-- The spec doesn't say how long the warning is, or whether a short escape leaves damage. It's three
-  seconds, and it starts afresh each time, since the line has to *stay* outside.
-
 ## Rules that must always hold
 1. The line that I see balances everything that's on the bridge right now: the stones, the wagons,
    the sandbags, and the cart with what's in it.
@@ -17,17 +10,24 @@
    collapse.
 
 ## Other rules
+- Of all the lines that could carry the loads, the game shows and judges the one that runs from bank
+  to bank through the middle of the end stones, and is on average as high as the middle of the stones.
+- The warning lasts three seconds, and starts afresh whenever the line has been inside, however
+  briefly.
 - A line that only touches the edge of the stone is inside.
 - The first and last of the cart's eleven stops are on the banks, where weight does nothing.
 - The cart and the wagons pass each other freely, and wagons never stop.
 - A move that can't be made, such as a drop from an empty cart, does nothing.
-- Capital letters do nothing, so with Caps Lock on, neither `p` nor `q` works.
+- A capital letter does what its small letter does, everywhere, including `Q` in a window that's too
+  small.
 - Wagons come from either bank at random. They get heavier without limit and closer together, but
   every fourth is light and quick. Each one's weight shows at the top before it arrives. As two pass,
   their weights stand side by side.
 - A wagon that's on the bridge when it falls scores nothing.
 - The game pauses as soon as the window is too small, and stays paused until the player carries on
   in one that's large enough. While it's too small, the keys do nothing but quit.
+- After Ctrl-Z and `fg`, a game that was in play comes back in the ordinary pause, as it was left. Any
+  other comes back as it was.
 - If the computer stalls or the program is suspended, the game loses that time and doesn't catch up.
 - The game stands still while the terminal is over half a second behind, and a new warning waits
   until the terminal has shown it. It then goes on by itself, with no pause.
