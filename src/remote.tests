@@ -18,7 +18,11 @@ type Remote {
   pane: tui.Pane,
   in_flight: Deque<Packet> = Deque(),
   sent: Size = 0,  // the bytes of output that have set out
+  typing: Typing? = none,
 }
+
+// Keys that the player presses in turn, without stopping.
+data Typing { keys: List<Text>, gap: Duration, due: MonotonicTime, pressed: Size = 0 }
 
 // Starts the program, and waits for its first screen.
 fn Remote.new(latency: Duration = 0s) -> Remote {
@@ -59,8 +63,18 @@ fn Remote.watch(edit self, time: Duration) {
       _ = @in_flight.pop_front()
     }
 
+    if edit @typing is some(typing) and typing.due <= Clock.monotonic() {
+      @program.type_text(typing.keys[typing.pressed % typing.keys.size])
+      typing.pressed += 1
+      typing.due += typing.gap
+    }
+
     @freeze(step)
   }
+}
+
+fn Remote.keep_pressing(edit self, take keys: List<Text>, gap: Duration) {
+  @typing = Typing { keys, gap, due: Clock.monotonic() + gap }
 }
 
 // Parks the full cart on the left haunch, which is more than the bare arch can take.
@@ -129,6 +143,17 @@ test "a round trip of under half a second doesn't slow the warning once it has b
     player.program.type_text(overload)
     player.check_collapse(5s)
     expect player.time_warned <= 3100ms + player.latency
+  })
+}
+
+test "dropping and lifting a bag doesn't stop the countdown" with scenarios {
+  scenarios.run(main.main, autostart: false, () => {
+    (latency, keys_a_second) = each((150ms, 8), (40ms, 30))
+    var player = Remote.new(latency)
+    player.program.type_text(overload)
+    player.keep_pressing(["\x1b[B", "\x1b[A"], 1s / keys_a_second)
+    player.check_collapse(5s)
+    expect 3s <= player.time_warned <= 3500ms
   })
 }
 
