@@ -157,6 +157,73 @@ test "dropping and lifting a bag doesn't stop the countdown" with scenarios {
   })
 }
 
+// The supports are all the timber that's below the road.
+fn Remote.check_supports_fall(edit self, limit: Duration) {
+  deadline = Clock.monotonic() + limit
+  while @screen.lines()[8..].any(row => row.contains("+")) {
+    expect Clock.monotonic() < deadline
+    @watch(step)
+  }
+}
+
+// Keys that leave the line where it is.
+table Fidget | key: Str {
+  drop       | "s"
+  lift       | "w"
+  redraw     | "\x0c"
+  enter      | "\r"
+}
+
+type Fidgets = List<Fidget> where 1 <= it.size <= 4
+
+// Up to 1.9 s, in hundredths of a second.
+type Latency = Int where 0 <= it <= 190
+
+// Plays the same game every time, and returns how long it takes until the arch has fallen, if it's
+// overloaded, or else until the supports have.
+fn time_to_fall(
+  latency: Latency,
+  is_overloaded: Bool,
+  fidgets: [Fidget],
+  gap: Duration,
+) -> Duration {
+  Random.below.answer_next(1)
+  var player = Remote.new(step * latency)
+  player.program.type_text(if is_overloaded { overload } else { "\raaaaa" })
+  if not fidgets.is_empty() {
+    player.keep_pressing(fidgets.map(fidget => "{fidget.key}"), gap)
+  }
+
+  start = Clock.monotonic()
+  if is_overloaded { player.check_collapse(20s) } else { player.check_supports_fall(10s) }
+
+  player.program.signal(:kill)
+  Clock.monotonic() - start
+}
+
+test "the game runs no slower for any keys, at any rate, over any connection" (
+  latency: Latency,
+  is_overloaded: Bool,
+  fidgets: Fidgets,
+  gap_ms: u8,
+) with scenarios {
+  set_time_limit(120s)
+  scenarios.run(main.main, autostart: false, () => {
+    gap = 10ms + 1ms * Int(gap_ms)
+    left_alone = time_to_fall(latency, is_overloaded, [], gap)
+    expect time_to_fall(latency, is_overloaded, fidgets, gap) <= left_alone
+  })
+}
+
+test "driving the line in and out doesn't stop the game" with scenarios {
+  scenarios.run(main.main, autostart: false, () => {
+    var player = Remote.new(each(150ms, 600ms, 1500ms))
+    player.program.type_text(overload)
+    player.keep_pressing(["aa", "dd"], 60ms)
+    player.check_supports_fall(4s + player.latency * 4)
+  })
+}
+
 test "the game carries on after a resize if the terminal's answers were lost" with scenarios {
   scenarios.run(main.main, autostart: false, () => {
     var player = Remote.new()
