@@ -8,6 +8,8 @@
 4. Sandbags are never created or lost.
 5. Each wagon scores its weight once, when it reaches the far bank, and nothing scores after the
    collapse.
+6. Once I've been shown a warning, no driving, dropping or lifting holds up its countdown, except by
+   bringing the line back inside.
 
 ## Other rules
 - Of all the lines that could carry the loads, the game shows and judges the one that runs from bank
@@ -30,7 +32,8 @@
   other comes back as it was.
 - If the computer stalls or the program is suspended, the game loses that time and doesn't catch up.
 - The game stands still while the terminal is over half a second behind, and a new warning waits
-  until the terminal has shown it. It then goes on by itself, with no pause.
+  until the terminal has shown it. It then goes on by itself, with no pause. Keys never lengthen
+  either wait.
 - Quitting or suspending waits up to a second for the terminal to catch up, and drops any keys that
   are typed meanwhile.
 - In a window with room for it, the picture is drawn two or more times as large.

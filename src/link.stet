@@ -12,25 +12,54 @@ const answer = "\x1b[0n"
 // How long to wait for the last answers before giving the terminal back.
 const time_to_settle = 1s
 
-pub shared port Link = Receipts { ask, hear, lag, is_settled, forget }
+pub shared port Link = Receipts {
+  note_tick,
+  note_warning,
+  ask,
+  note_written,
+  hear,
+  lag,
+  is_warning_unconfirmed,
+  is_settled,
+  forget,
+}
+
+// What a frame is the first to show. The game waits only for these, and not for a frame that just
+// follows a key, or else pressing keys would keep it waiting.
+data News { has_tick: Bool = false, has_warning: Bool = false }
+
+data Question { asked: MonotonicTime, news: News }
 
 pub type Receipts {
-  unanswered: Deque<MonotonicTime> = Deque(),  // when each question was asked, oldest first
+  unanswered: Deque<Question> = Deque(),  // oldest first
+  news: News = News {},                   // for the next frame
+  writing_since: MonotonicTime? = none,   // while the terminal hasn't taken the last frame
   has_answered: Bool = false,
   matched: Size = 0,  // how many bytes of an answer the input ends with
 } where matched < answer.size
 
 pub fn Receipts.new() -> Receipts { Receipts {} }
 
+pub fn Receipts.note_tick(edit self) { @news.has_tick = true }
+
+pub fn Receipts.note_warning(edit self) { @news.has_warning = true }
+
 // Returns what to write after a frame. A terminal that hasn't answered yet is only asked once.
 pub fn Receipts.ask(edit self, now: MonotonicTime) -> Text {
+  news = replace(edit @news, News {})
   if not @has_answered and not @is_settled() { return "" }
-  @unanswered.push_back(now)
+  @unanswered.push_back(Question { asked: now, news })
+  @writing_since = now
   question
 }
 
+pub fn Receipts.note_written(edit self) { @writing_since = none }
+
 // Looks for answers in the input, where they may be split across reads, and mixed with keys.
 pub fn Receipts.hear(edit self, input: [u8]) {
+  // A tick that changed nothing got no frame, and a key's frame mustn't stand in for it.
+  @news.has_tick = false
+
   for byte in input {
     matched = if byte == answer[@matched] {
       @matched + 1
@@ -48,15 +77,29 @@ pub fn Receipts.hear(edit self, input: [u8]) {
   }
 }
 
-// The age of the oldest frame that the terminal hasn't confirmed, or none if it's up to date. One
-// that has never answered may not know how, so it's taken on trust.
+// The age of the oldest tick that the terminal hasn't confirmed, or none if it's up to date. A
+// frame that it won't take counts too, since no tick can be drawn meanwhile. A terminal that has
+// never answered may not know how, so it's taken on trust.
 pub fn Receipts.lag(self, now: MonotonicTime) -> Duration? {
-  if @has_answered { @unanswered.first().map(asked => now - asked) } else { none }
+  if not @has_answered { return none }
+  for sent in @unanswered {
+    if sent.news.has_tick { return now - sent.asked }
+  }
+
+  @writing_since.map(since => now - since)
+}
+
+pub fn Receipts.is_warning_unconfirmed(self) -> Bool {
+  @has_answered and @unanswered.any(sent => sent.news.has_warning)
 }
 
 pub fn Receipts.is_settled(self) -> Bool { @unanswered.is_empty() }
 
-pub fn Receipts.forget(edit self) { @unanswered.clear() }
+// A warning that wasn't confirmed has to be, when it's drawn again.
+pub fn Receipts.forget(edit self) {
+  if @is_warning_unconfirmed() { @note_warning() }
+  @unanswered.clear()
+}
 
 // Passes everything on to the enclosing ScreenIo, and keeps `Link` up to date.
 pub data Watched {}
@@ -64,7 +107,11 @@ pub data Watched {}
 pub Watched is ScreenIo {
   forward size, palette, is_full_screen, hold, release, write
 
-  fn draw(self, text: Str) -> ScreenIo.draw { ScreenIo.draw(text + Link.ask(Clock.monotonic())) }
+  fn draw(self, text: Str) -> ScreenIo.draw {
+    drawn = ScreenIo.draw(text + Link.ask(Clock.monotonic()))
+    Link.note_written()
+    drawn
+  }
 
   fn read(self, max_bytes: Size) -> ScreenIo.read {
     input = ScreenIo.read(max_bytes)

@@ -1,9 +1,14 @@
-// A terminal that has answered once, and has since been sent three frames, a second apart.
+// A terminal that has answered once, and has since been sent three ticks, a second apart.
 fn three_behind(start: MonotonicTime) -> Receipts {
   var receipts = Receipts.new()
   _ = receipts.ask(start)
   receipts.hear("\x1b[0n")
-  for i in 0..3 { expect receipts.ask(start + 1s * i) == "\x1b[5n" }
+  for i in 0..3 {
+    receipts.note_tick()
+    expect receipts.ask(start + 1s * i) == "\x1b[5n"
+    receipts.note_written()
+  }
+
   receipts
 }
 
@@ -25,6 +30,8 @@ test "each answer confirms one frame, among any keys and however the input is sp
 test "a terminal that never answers is asked once, and isn't waited for" {
   start = Clock.monotonic()
   var receipts = Receipts.new()
+  receipts.note_tick()
+  receipts.note_warning()
   expect receipts.ask(start) != "" and receipts.ask(start + 1s) == ""
-  expect receipts.lag(start + 1m) is none
+  expect receipts.lag(start + 1m) is none and not receipts.is_warning_unconfirmed()
 }

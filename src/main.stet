@@ -23,7 +23,7 @@ fn run_view() -> ui.Ending {
   options = ui.Options { uses_mouse: false }
   ending = with ScreenIo = link.Watched {} {
     ui.run(edit app, options, (edit draft, edit provider) => with ui.View = edit provider {
-      view.show(edit draft, look, Link.lag(Clock.monotonic()))
+      view.show(edit draft, look)
     })
   }
 

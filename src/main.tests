@@ -1,6 +1,7 @@
 // These tests run the real main on a fake terminal. Time is simulated, so waiting takes no time.
 import sockets { FakeSignals }
 import system { FakeEnv, FakeLog, FakeStdin, FakeStdout }
+import tasks
 import unix { FakeTerminal }
 import extra/tui
 import ./game { Game }
@@ -94,6 +95,39 @@ test "on a terminal, the warning still shows after three seconds, and the arch t
   Stdin.after(1s, overload)
   Stdin.after(1s + waited, "q")
   expect main() == 0 and last_screen().text().contains(expected)
+}
+
+// A terminal that answers at once, but takes no output between these two times.
+data Blocking { from: MonotonicTime, until: MonotonicTime }
+
+Blocking is ScreenIo {
+  forward size, palette, is_full_screen, hold, release, write, read, wait_for_resize, suspend
+
+  fn draw(self, text: Str) -> ScreenIo.draw {
+    now = Clock.monotonic()
+    if @from <= now < @until { _ = tasks.sleep(@until - now) }
+    if text.contains("\x1b[5n") { Stdin.after(0s, "\x1b[0n") }
+    ScreenIo.draw(text)
+  }
+}
+
+// Overloads the arch, and returns the last screen. A second into the warning, the terminal blocks
+// for this long, just as a key is pressed.
+fn screen_after_blocking(time: Duration) -> Text {
+  Stdin.after(1s, overload)
+  Stdin.after(2020ms, "s")
+  Stdin.after(2030ms + time, "q")
+  from = Clock.monotonic() + 2020ms
+  _ = terminal.full_screen(time_to_stop, screen => with ScreenIo = screen.io() {
+    with ScreenIo = Blocking { from, until: from + time }, Link = link.Receipts.new() { run_view() }
+  })
+
+  last_screen().text()
+}
+
+test "a terminal that blocks on a key's frame doesn't use up the warning" {
+  run_as_written()
+  expect screen_after_blocking(10s).contains("Collapse in 1.9 s")
 }
 
 fn resize_after(time: Duration, columns: Int, rows: Int) {

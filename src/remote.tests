@@ -171,7 +171,6 @@ table Fidget | key: Str {
   drop       | "s"
   lift       | "w"
   redraw     | "\x0c"
-  enter      | "\r"
 }
 
 type Fidgets = List<Fidget> where 1 <= it.size <= 4

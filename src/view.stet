@@ -4,6 +4,7 @@ import extra/tui { Frame, Style }
 import ./app { App, Phase }
 import ./ballast { Move }
 import ./game { Game }
+import ./link { Link }
 import ./picture { Look, Zoom }
 import ./scene
 
@@ -29,31 +30,37 @@ table key_help(phase: Phase) -> Str {
 }
 
 // This runs again after every key or timer, so the state changes only inside a handler, or in a way
-// that's safe to repeat. `lag` is how far the terminal is behind, or none if it's up to date.
-pub fn show(edit app: App, look: Look, lag: Duration? = none) {
+// that's safe to repeat.
+pub fn show(edit app: App, look: Look) {
   ui.with_size((columns, rows) => {
     // It's none if the picture doesn't fit.
     fitting_zoom = Zoom.of(min(columns / picture.width, (rows - text_rows) / picture.rows))
     if fitting_zoom is some(zoom) {
-      show_game(edit app, look, zoom, lag)
+      show_game(edit app, look, zoom)
     } else {
       ask_for_room(edit app)
     }
   })
 }
 
-fn show_game(edit app: App, look: Look, zoom: Zoom, lag: Duration?) {
+fn show_game(edit app: App, look: Look, zoom: Zoom) {
+  was_outside = app.game.line.is_outside()
   ui.intercept_keys(event => event is :key(key, :plain) and handle_key(edit app, key))
   if app.phase is :playing | :over and ui.every("tick", game.tick_length) {
-    if not waits_for_terminal(app.game, lag) { app.tick() }
+    if not waits_for_terminal(app.game) {
+      app.tick()
+      Link.note_tick()
+    }
   }
 
+  if app.game.line.is_outside() and not was_outside { Link.note_warning() }
   ui.canvas((edit frame) => draw(edit frame, app, look, zoom))
 }
 
 // The game stands still while the terminal is far behind, and until it has shown a new warning.
-fn waits_for_terminal(current: Game, lag: Duration?) -> Bool {
-  lag is some(time) and (time > max_lag or current.ticks_outside == 1)
+fn waits_for_terminal(current: Game) -> Bool {
+  is_far_behind = Link.lag(Clock.monotonic()) is some(lag) and lag > max_lag
+  is_far_behind or (current.ticks_outside == 1 and Link.is_warning_unconfirmed())
 }
 
 fn ask_for_room(edit app: App) {

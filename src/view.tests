@@ -6,6 +6,8 @@ const up = "\x1b[A"
 const down = "\x1b[B"
 const alarm = "THE LINE IS OUTSIDE"
 
+with Link = link.Receipts.new()
+
 // The view, running with no terminal.
 type Rig { app: App, session: ui.Session }
 
