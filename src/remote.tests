@@ -6,6 +6,8 @@ import server/scenarios { HostProcess, start_command }
 import ./main
 
 const step = 10ms
+const answer = "\x1b[0n"
+const stalled = "PAUSED: the terminal stopped answering    Enter to carry on    q quit"
 
 data Packet { due: MonotonicTime, bytes: List<u8> }
 
@@ -19,6 +21,7 @@ type Remote {
   in_flight: Deque<Packet> = Deque(),
   sent: Size = 0,  // the bytes of output that have set out
   typing: Typing? = none,
+  answers_to_lose: Size = 0,
 }
 
 // Keys that the player presses in turn, without stopping.
@@ -58,7 +61,10 @@ fn Remote.watch(edit self, time: Duration) {
     }
 
     while @in_flight.first() is some(packet) and packet.due <= Clock.monotonic() {
-      @program.type_text(@pane.push(packet.bytes))
+      answers = @pane.push(packet.bytes).count(answer)
+      lost = min(answers, @answers_to_lose)
+      @answers_to_lose -= lost
+      @program.type_text(answer.repeat(answers - lost))
       @screen = @pane.frame(0).text()
       _ = @in_flight.pop_front()
     }
@@ -220,6 +226,21 @@ test "driving the line in and out doesn't stop the game" with scenarios {
     player.program.type_text(overload)
     player.keep_pressing(["aa", "dd"], 60ms)
     player.check_supports_fall(4s + player.latency * 4)
+  })
+}
+
+test "a lost answer pauses the game, and one Enter lets it run to the end" with scenarios {
+  scenarios.run(main.main, autostart: false, () => {
+    var player = Remote.new()
+    player.program.type_text("\r")
+    player.watch(1s)
+    player.answers_to_lose = 1
+    player.watch(1s)
+    player.program.type_text("aaaaawdd")
+    player.watch(2500ms)
+    expect player.screen.contains(stalled) or not player.screen.contains("Collapse in 3.0 s")
+    player.program.type_text("\r")
+    player.check_collapse(3500ms)
   })
 }
 
