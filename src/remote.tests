@@ -244,6 +244,106 @@ test "a lost answer pauses the game, and one Enter lets it run to the end" with 
   })
 }
 
+test "a long freeze pauses the game until Enter, and so does the next" with scenarios {
+  scenarios.run(main.main, autostart: false, () => {
+    var player = Remote.new()
+    player.program.type_text(overload)
+    for left in ["1.9", "0.8"] {
+      player.watch(500ms)
+      player.freeze(5s)
+      player.program.type_text("p")
+      player.freeze(5s)
+      player.watch(100ms)
+      paused = player.screen
+      expect paused.contains(stalled) and paused.contains("Collapse in {left} s")
+      player.program.type_text("psaa")
+      player.watch(5s)
+      expect player.screen == paused
+      player.program.type_text("\r")
+    }
+
+    player.check_collapse(1s)
+  })
+}
+
+test "play goes on by itself after a short freeze, or over a slow connection" with scenarios {
+  scenarios.run(main.main, autostart: false, () => {
+    (latency, frozen) = each((0s, 1s), (600ms, 0s), (1900ms, 0s))
+    var player = Remote.new(latency)
+    player.program.type_text(overload)
+    player.watch(500ms)
+    player.freeze(frozen)
+    player.check_collapse(4s + latency * 7)
+  })
+}
+
+// Sees the output as soon as it's written, whatever the connection does with it.
+type Onlooker { pane: tui.Pane, seen: Size = 0, screen: Text = "", changed: MonotonicTime }
+
+// Checks that play stands still for two seconds before it pauses, and no longer. The last three
+// ticks before that may have changed nothing on the screen.
+fn Onlooker.check(edit self, program: HostProcess) {
+  still = Clock.monotonic() - @changed
+  if @screen.contains("p pause") { expect still <= 2s + 150ms + step }
+  output = program.terminal_output()
+  if output.size == @seen { return }
+
+  _ = @pane.push(output.bytes[@seen..])
+  @seen = output.size
+  @screen = @pane.frame(0).text()
+  @changed = Clock.monotonic()
+  if @screen.contains(stalled) { expect still >= 2s }
+}
+
+type Mishap = lose_answer | freeze(Length) | press_enter_if_paused
+type Mishaps = List<(u8, Mishap)> where 1 <= it.size <= 5
+
+test "whatever befalls the answers, play pauses after two seconds, and one Enter mends it" (
+  latency: Latency,
+  mishaps: Mishaps,
+) with scenarios {
+  set_time_limit(120s)
+  scenarios.run(main.main, autostart: false, () => {
+    var player = Remote.new(step * latency)
+    var onlooker = Onlooker { pane: tui.Pane.new(80, 24, 0), changed: Clock.monotonic() }
+    player.program.type_text(overload)
+    for (after, mishap) in mishaps {
+      for _ in 0..after {
+        player.watch(step)
+        onlooker.check(player.program)
+      }
+
+      match mishap {
+        :lose_answer => player.answers_to_lose += 1
+        :freeze(length) => for _ in 0..length {
+          _ = tasks.sleep(step)
+          onlooker.check(player.program)
+        }
+        :press_enter_if_paused => if onlooker.screen.contains(stalled) {
+          player.program.type_text("\r")
+          player.watch(step)
+          onlooker.check(player.program)
+        }
+      }
+    }
+
+    var has_pressed = false
+    deadline = Clock.monotonic() + 30s
+    while not onlooker.screen.contains("The arch has fallen") {
+      expect Clock.monotonic() < deadline
+      if onlooker.screen.contains(stalled) {
+        expect not has_pressed
+        has_pressed = true
+        player.answers_to_lose = 0
+        player.program.type_text("\r")
+      }
+
+      player.watch(step)
+      onlooker.check(player.program)
+    }
+  })
+}
+
 test "the game carries on after a resize if the terminal's answers were lost" with scenarios {
   scenarios.run(main.main, autostart: false, () => {
     var player = Remote.new()
