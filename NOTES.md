@@ -10,6 +10,7 @@
    collapse.
 6. Once I've been shown a warning, no driving, dropping or lifting holds up its countdown, except by
    bringing the line back inside.
+7. Play never waits for the terminal for more than two seconds without pausing and saying why.
 
 ## Other rules
 - Of all the lines that could carry the loads, the game shows and judges the one that runs from bank
@@ -32,10 +33,14 @@
   other comes back as it was.
 - If the computer stalls or the program is suspended, the game loses that time and doesn't catch up.
 - The game stands still while the terminal is over half a second behind, and a new warning waits
-  until the terminal has shown it. It then goes on by itself, with no pause. Keys never lengthen
-  either wait.
+  until the terminal has shown it. Keys never lengthen either wait.
+- When play has stood still for the terminal for two seconds in a row, the game pauses, and the bottom
+  line says that the terminal stopped answering. After a shorter hitch, it goes on by itself.
+- Only Enter ends that pause. The answers that were missing then no longer hold up play, and later
+  freezes are noticed as before.
+- A round trip of over two seconds brings that pause again and again.
 - Quitting or suspending waits up to a second for the terminal to catch up, and drops any keys that
-  are typed meanwhile.
+  are typed meanwhile. That includes answers that play has given up on, since they may only be late.
 - In a window with room for it, the picture is drawn two or more times as large.
 - With fewer than 256 colors, or with NO_COLOR, it's drawn in characters, and the line is `X` where
   it's outside.

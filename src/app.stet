@@ -2,7 +2,11 @@
 import ./ballast { Move }
 import ./game { Game }
 
-pub type Phase = ready | playing | paused | over
+// How long play may stand still for the terminal before it pauses.
+const max_wait = 2s
+
+// `stalled` is the pause for a terminal that has stopped answering.
+pub type Phase = ready | playing | paused | stalled | over
 
 pub type App {
   pub readonly game: Game,
@@ -11,6 +15,7 @@ pub type App {
   pub readonly ticks_fallen: Size = 0,
   pub readonly best_score: Int = 0,  // of the games that are over
   seed: Int,
+  waiting_since: MonotonicTime? = none,  // while play stands still for the terminal
 }
   // A game is over only when its arch has fallen.
   claim (@phase is :over) == @game.has_fallen()
@@ -31,6 +36,13 @@ pub type App {
   }
 
   claim if @phase is :over { @best_score >= @game.traffic.score }
+  // Only carrying on ends the pause for the terminal, and only waiting for it starts one.
+  claim every method except [proceed, wait] { (@phase is :stalled) == (old @phase is :stalled) }
+  // A wait lasts until the next tick or pause, so no key that leaves the game in play restarts it.
+  claim if @phase is not :playing { @waiting_since is none }
+  claim every method except [tick, wait] {
+    if @phase is :playing { @waiting_since == old @waiting_since }
+  }
 
 // For claims, which can't make a call that edits its argument.
 fn after_move(take current: Game, move: Move) -> Game {
@@ -56,7 +68,7 @@ pub fn App.proceed(edit self) {
   claim if old @phase is :over { identical(@game, Game.new(@seed)) }
 
   match @phase {
-    :ready | :paused | :playing => @phase = :playing
+    :ready | :paused | :stalled | :playing => @phase = :playing
     :over => self = App { ..App.new(@seed +% 1), best_score: @best_score }
   }
 }
@@ -65,6 +77,22 @@ pub fn App.pause(edit self) {
   claim @phase == if old @phase is :playing { :paused } else { old @phase }
 
   if @phase is :playing { @phase = :paused }
+  @waiting_since = none
+}
+
+// Takes the place of a tick while play stands still for the terminal, as it has at least `since`.
+pub fn App.wait(edit self, since: MonotonicTime, now: MonotonicTime) {
+  spec began = (old @waiting_since) else since
+  claim @phase == if old @phase is :playing and now - began >= 2s { :stalled } else { old @phase }
+  claim if @phase is :playing { @waiting_since == began }
+
+  if @phase is not :playing { return }
+  start = @waiting_since else since
+  (@phase, @waiting_since) = if now - start >= max_wait {
+    (:stalled, none)
+  } else {
+    (:playing, start)
+  }
 }
 
 pub fn App.play(edit self, move: Move) {
@@ -82,8 +110,10 @@ pub fn App.tick(edit self) {
   // Otherwise the game takes exactly one tick.
   claim if old @phase is :playing { identical(@game, after_tick(old @game)) }
   claim @phase == old @phase or (old @phase is :playing and @phase is :over)
+  claim @waiting_since is none
 
-  if @phase is :ready | :paused { return }
+  if @phase is :ready | :paused | :stalled { return }
+  @waiting_since = none
   @ticks += 1
   if @phase is :over {
     @ticks_fallen += 1

@@ -19,7 +19,9 @@ pub shared port Link = Receipts {
   note_written,
   hear,
   lag,
+  blocked_since,
   is_warning_unconfirmed,
+  write_off,
   is_settled,
   forget,
 }
@@ -34,6 +36,7 @@ pub type Receipts {
   unanswered: Deque<Question> = Deque(),  // oldest first
   news: News = News {},                   // for the next frame
   writing_since: MonotonicTime? = none,   // while the terminal hasn't taken the last frame
+  written_off: Size = 0,                  // answers that may still come, but aren't waited for
   has_answered: Bool = false,
   matched: Size = 0,  // how many bytes of an answer the input ends with
 } where matched < answer.size
@@ -47,7 +50,7 @@ pub fn Receipts.note_warning(edit self) { @news.has_warning = true }
 // Returns what to write after a frame. A terminal that hasn't answered yet is only asked once.
 pub fn Receipts.ask(edit self, now: MonotonicTime) -> Text {
   news = replace(edit @news, News {})
-  if not @has_answered and not @is_settled() { return "" }
+  if not @has_answered and not @unanswered.is_empty() { return "" }
   @unanswered.push_back(Question { asked: now, news })
   @writing_since = now
   question
@@ -72,7 +75,7 @@ pub fn Receipts.hear(edit self, input: [u8]) {
     @matched = matched % answer.size
     if matched == answer.size {
       @has_answered = true
-      _ = @unanswered.pop_front()
+      if @unanswered.pop_front() is none and @written_off > 0 { @written_off -= 1 }
     }
   }
 }
@@ -89,16 +92,26 @@ pub fn Receipts.lag(self, now: MonotonicTime) -> Duration? {
   @writing_since.map(since => now - since)
 }
 
+pub fn Receipts.blocked_since(self) -> MonotonicTime? { @writing_since }
+
 pub fn Receipts.is_warning_unconfirmed(self) -> Bool {
   @has_answered and @unanswered.any(sent => sent.news.has_warning)
 }
 
-pub fn Receipts.is_settled(self) -> Bool { @unanswered.is_empty() }
+// Stops waiting for the missing answers. If they were only late, they confirm later frames instead,
+// whose own answers are then the ones to keep from the shell.
+pub fn Receipts.write_off(edit self) {
+  @written_off += @unanswered.size
+  @unanswered.clear()
+}
+
+pub fn Receipts.is_settled(self) -> Bool { @unanswered.is_empty() and @written_off == 0 }
 
 // A warning that wasn't confirmed has to be, when it's drawn again.
 pub fn Receipts.forget(edit self) {
   if @is_warning_unconfirmed() { @note_warning() }
   @unanswered.clear()
+  @written_off = 0
 }
 
 // Passes everything on to the enclosing ScreenIo, and keeps `Link` up to date.

@@ -130,6 +130,12 @@ test "a terminal that blocks on a key's frame doesn't use up the warning" {
   expect screen_after_blocking(10s).contains("Collapse in 1.9 s")
 }
 
+test "the time that a terminal is blocked counts toward the two seconds before the pause" {
+  run_as_written()
+  (time, expected) = each((1950ms, "p pause"), (2050ms, "the terminal stopped answering"))
+  expect screen_after_blocking(time).contains(expected)
+}
+
 fn resize_after(time: Duration, columns: Int, rows: Int) {
   Terminal.after(time, columns, rows)
   Signals.after(time, :winch)

@@ -15,7 +15,7 @@ data Packet { due: MonotonicTime, bytes: List<u8> }
 type Remote {
   program: HostProcess,
   screen: Text = "",
-  time_warned: Duration = 0s,  // how long the screen has shown a warning
+  time_warned: Duration = 0s,  // how long the screen has shown a warning, outside a pause
   latency: Duration,           // how long output takes to reach it
   pane: tui.Pane,
   in_flight: Deque<Packet> = Deque(),
@@ -44,7 +44,9 @@ fn Remote.new(latency: Duration = 0s) -> Remote {
 // use, so it counts for no more than half a second and a tick.
 fn Remote.freeze(edit self, time: Duration) {
   _ = tasks.sleep(time)
-  if @screen.contains("THE LINE IS OUTSIDE") { @time_warned += min(time, 550ms) }
+  if @screen.contains("THE LINE IS OUTSIDE") and not @screen.contains("PAUSED") {
+    @time_warned += min(time, 550ms)
+  }
 }
 
 // Lets time pass while the terminal shows the output, and answers any questions in it.
@@ -91,6 +93,9 @@ test "a frozen connection doesn't use up the warning" with scenarios {
     var player = Remote.new()
     player.program.type_text(overload)
     player.freeze(10s)
+    player.watch(step)
+    expect player.screen.contains(stalled)
+    player.program.type_text("\r")
     player.watch(2900ms)
     expect player.screen.contains("THE LINE IS OUTSIDE")
     player.watch(300ms)
@@ -99,11 +104,19 @@ test "a frozen connection doesn't use up the warning" with scenarios {
 }
 
 // Checks that the arch falls within this time, and only after a warning that was on the screen for
-// three seconds, to within a tick.
-fn Remote.check_collapse(edit self, limit: Duration) {
-  deadline = Clock.monotonic() + limit
+// three seconds, to within a tick. If it may pause, the player carries on when they see that.
+fn Remote.check_collapse(edit self, limit: Duration, may_pause: Bool = false) {
+  var deadline = Clock.monotonic() + limit, has_pressed = false
   while not @screen.contains("The arch has fallen") {
     expect Clock.monotonic() < deadline
+    is_paused = @screen.contains(stalled)
+    expect may_pause or not is_paused
+    if is_paused and not has_pressed {
+      @program.type_text("\r")
+      deadline += @latency  // The game was paused for as long as that took to reach the screen.
+    }
+
+    has_pressed = is_paused
     @watch(step)
   }
 
@@ -128,7 +141,7 @@ test "the whole warning is seen, however slow the connection is and whenever it 
       player.freeze(step * outage.length)
     }
 
-    player.check_collapse(4s + player.latency * 10)
+    player.check_collapse(4s + player.latency * 10, may_pause: true)
   })
 }
 
@@ -138,7 +151,7 @@ test "the whole warning is seen if a wagon brings it on during a freeze" with sc
     var player = Remote.new()
     player.program.type_text("\r")
     player.freeze(3m)
-    player.check_collapse(3m)
+    player.check_collapse(3m, may_pause: true)
   })
 }
 
@@ -240,6 +253,7 @@ test "a lost answer pauses the game, and one Enter lets it run to the end" with 
     player.watch(2500ms)
     expect player.screen.contains(stalled) or not player.screen.contains("Collapse in 3.0 s")
     player.program.type_text("\r")
+    player.watch(step * 2)
     player.check_collapse(3500ms)
   })
 }
@@ -248,7 +262,7 @@ test "a long freeze pauses the game until Enter, and so does the next" with scen
   scenarios.run(main.main, autostart: false, () => {
     var player = Remote.new()
     player.program.type_text(overload)
-    for left in ["1.9", "0.8"] {
+    for left in ["2.0", "1.0"] {
       player.watch(500ms)
       player.freeze(5s)
       player.program.type_text("p")
@@ -262,7 +276,8 @@ test "a long freeze pauses the game until Enter, and so does the next" with scen
       player.program.type_text("\r")
     }
 
-    player.check_collapse(1s)
+    player.watch(step * 2)
+    player.check_collapse(1100ms)
   })
 }
 
@@ -352,6 +367,34 @@ test "the game carries on after a resize if the terminal's answers were lost" wi
     player.sent = player.program.terminal_output().size
     player.program.resize(80, 24)
     player.check_collapse(4s)
+  })
+}
+
+test "Enter at a screen that's still frozen lets about half a second run, and it pauses again"
+    with scenarios {
+  scenarios.run(main.main, autostart: false, () => {
+    var player = Remote.new()
+    player.program.type_text(overload)
+    player.freeze(5s)
+    player.program.type_text("\r")
+    player.freeze(5s)
+    player.watch(100ms)
+    expect player.screen.contains(stalled) and player.screen.contains("Collapse in 2.4 s")
+  })
+}
+
+test "answers that were given up on, but come after all, aren't left over for the shell"
+    with scenarios {
+  scenarios.run(main.main, autostart: false, () => {
+    var player = Remote.new(300ms)
+    player.program.type_text("\r")
+    player.watch(1s)
+    player.freeze(5s)
+    player.program.type_text("\r")
+    player.watch(each(0s, 100ms, 1s))
+    player.program.type_text("q")
+    while player.program.exit_code() is none { player.watch(step) }
+    for packet in player.in_flight { expect player.pane.push(packet.bytes) == "" }
   })
 }
 

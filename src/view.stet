@@ -26,6 +26,7 @@ table key_help(phase: Phase) -> Str {
   :ready   => "Enter knocks out the supports    ← → drive    ↓ drop    ↑ lift    q quit"
   :playing => "← → drive    ↓ drop a bag    ↑ lift a bag    p pause    q quit"
   :paused  => "PAUSED    Enter or p to carry on    q quit"
+  :stalled => "PAUSED: the terminal stopped answering    Enter to carry on    q quit"
   :over    => "Enter builds a new arch    q quit"
 }
 
@@ -46,20 +47,25 @@ pub fn show(edit app: App, look: Look) {
 fn show_game(edit app: App, look: Look, zoom: Zoom) {
   was_outside = app.game.line.is_outside()
   ui.intercept_keys(event => event is :key(key, :plain) and handle_key(edit app, key))
-  if app.phase is :playing | :over and ui.every("tick", game.tick_length) {
-    if not waits_for_terminal(app.game) {
-      app.tick()
-      Link.note_tick()
-    }
-  }
-
+  if app.phase is :playing | :over and ui.every("tick", game.tick_length) { beat(edit app) }
   if app.game.line.is_outside() and not was_outside { Link.note_warning() }
   ui.canvas((edit frame) => draw(edit frame, app, look, zoom))
 }
 
+fn beat(edit app: App) {
+  now = Clock.monotonic()
+  if waits_for_terminal(app.game, now) {
+    // The first beats are skipped while the terminal won't take a frame.
+    app.wait(since: Link.blocked_since() else (now - game.tick_length), now)
+  } else {
+    app.tick()
+    Link.note_tick()
+  }
+}
+
 // The game stands still while the terminal is far behind, and until it has shown a new warning.
-fn waits_for_terminal(current: Game) -> Bool {
-  is_far_behind = Link.lag(Clock.monotonic()) is some(lag) and lag > max_lag
+fn waits_for_terminal(current: Game, now: MonotonicTime) -> Bool {
+  is_far_behind = Link.lag(now) is some(lag) and lag > max_lag
   is_far_behind or (current.ticks_outside == 1 and Link.is_warning_unconfirmed())
 }
 
@@ -78,7 +84,10 @@ fn ask_for_room(edit app: App) {
 fn handle_key(edit app: App, key: tui.Key) -> Bool {
   match key {
     :char('q') => ui.quit()
-    :enter => app.proceed()
+    :enter => {
+      if app.phase is :stalled { Link.write_off() }
+      app.proceed()
+    }
     :char('p') => if app.phase is :paused { app.proceed() } else { app.pause() }
     else => app.play(move_for(key) else return false)
   }
