@@ -6,6 +6,7 @@ import server/scenarios { HostProcess, start_command }
 import ./main
 
 const step = 10ms
+const question = "\x1b[5n"
 const answer = "\x1b[0n"
 const stalled = "PAUSED: the terminal stopped answering    Enter to carry on    q quit"
 
@@ -383,6 +384,19 @@ test "Enter at a screen that's still frozen lets about half a second run, and it
   })
 }
 
+// Waits for the program to give the terminal back, by ending or by stopping, and checks that no
+// answer comes after that.
+fn Remote.check_clean_shell(edit self) {
+  deadline = Clock.monotonic() + 1100ms
+  while not @program.terminal_output().contains("\x1b[?1049l") {
+    expect Clock.monotonic() < deadline
+    @watch(step)
+  }
+
+  for packet in @in_flight { expect not packet.bytes.contains(question) }
+  expect not @program.terminal_output()[@sent..].contains(question)
+}
+
 test "answers that were given up on, but come after all, aren't left over for the shell"
     with scenarios {
   scenarios.run(main.main, autostart: false, () => {
@@ -393,8 +407,7 @@ test "answers that were given up on, but come after all, aren't left over for th
     player.program.type_text("\r")
     player.watch(each(0s, 100ms, 1s))
     player.program.type_text("q")
-    while player.program.exit_code() is none { player.watch(step) }
-    for packet in player.in_flight { expect player.pane.push(packet.bytes) == "" }
+    player.check_clean_shell()
   })
 }
 
@@ -403,13 +416,9 @@ test "no answer is left over for the shell, however the game is left" with scena
     var player = Remote.new(300ms)
     player.program.type_text("\r")
     player.watch(1s)
-    if each("q", "\x03", none) is some(key) {
-      player.program.type_text(key)
-    } else {
-      player.program.signal(:term)
-    }
-
-    while player.program.exit_code() is none { player.watch(step) }
-    for packet in player.in_flight { expect player.pane.push(packet.bytes) == "" }
+    way = each("q", "\x03", "\x1a", none)
+    if way is some(key) { player.program.type_text(key) } else { player.program.signal(:term) }
+    player.check_clean_shell()
+    expect (player.program.wait_for_exit(step) is none) == (way == "\x1a")
   })
 }
