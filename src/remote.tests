@@ -411,6 +411,18 @@ test "answers that were given up on, but come after all, aren't left over for th
   })
 }
 
+test "no answer is left over for the shell after a resize" with scenarios {
+  scenarios.run(main.main, autostart: false, () => {
+    var player = Remote.new(300ms)
+    player.program.type_text("\r")
+    player.watch(1s)
+    player.program.resize(80, 24)
+    player.watch(500ms)
+    player.program.type_text("q")
+    player.check_clean_shell()
+  })
+}
+
 test "no answer is left over for the shell, however the game is left" with scenarios {
   scenarios.run(main.main, autostart: false, () => {
     var player = Remote.new(300ms)
