@@ -423,6 +423,37 @@ test "no answer is left over for the shell after a resize" with scenarios {
   })
 }
 
+type Upset = resize | freeze(Length) | enter | drive
+type Upsets = List<(Upset, u8)> where 1 <= it.size <= 4
+
+// Within the second that leaving waits for, in hundredths of a second.
+type ShortLatency = Int where 0 <= it <= 95
+
+test "no answer is left over for the shell, whatever came before" (
+  latency: ShortLatency,
+  upsets: Upsets,
+  is_suspended: Bool,
+) with scenarios {
+  set_time_limit(120s)
+  scenarios.run(main.main, autostart: false, () => {
+    var player = Remote.new(step * latency)
+    player.program.type_text("\r")
+    for (upset, before) in upsets {
+      player.watch(step * Int(before))
+      match upset {
+        :resize => player.program.resize(80, 24)
+        :freeze(length) => player.freeze(step * length)
+        :enter => player.program.type_text("\r")
+        :drive => player.program.type_text("a")
+      }
+    }
+
+    player.watch(step)
+    player.program.type_text(if is_suspended { "\x1a" } else { "q" })
+    player.check_clean_shell()
+  })
+}
+
 test "no answer is left over for the shell, however the game is left" with scenarios {
   scenarios.run(main.main, autostart: false, () => {
     var player = Remote.new(300ms)
