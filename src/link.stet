@@ -22,6 +22,7 @@ pub shared port Link = Receipts {
   blocked_since,
   is_warning_unconfirmed,
   write_off,
+  note_resize,
   is_settled,
   forget,
 }
@@ -108,9 +109,13 @@ pub fn Receipts.write_off(edit self) {
 pub fn Receipts.is_settled(self) -> Bool { @unanswered.is_empty() and @written_off == 0 }
 
 // A warning that wasn't confirmed has to be, when it's drawn again.
-pub fn Receipts.forget(edit self) {
+pub fn Receipts.note_resize(edit self) {
   if @is_warning_unconfirmed() { @note_warning() }
-  @unanswered.clear()
+  @write_off()
+}
+
+pub fn Receipts.forget(edit self) {
+  @note_resize()
   @written_off = 0
 }
 
@@ -136,7 +141,7 @@ pub Watched is ScreenIo {
   // is detached. The return from either comes as a resize.
   fn wait_for_resize(self) -> ScreenIo.wait_for_resize {
     woken = ScreenIo.wait_for_resize()
-    if woken is :resized { Link.forget() }
+    if woken is :resized { Link.note_resize() }
     woken
   }
 
