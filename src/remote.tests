@@ -371,6 +371,21 @@ test "the game carries on after a resize if the terminal's answers were lost" wi
   })
 }
 
+test "resizing a frozen window doesn't use up the warning" with scenarios {
+  scenarios.run(main.main, autostart: false, () => {
+    var player = Remote.new()
+    player.program.type_text(overload)
+    player.watch(500ms)
+    for _ in 0..10 {
+      player.freeze(1s)
+      player.program.resize(80, 24)
+    }
+
+    player.watch(100ms)
+    expect player.screen.contains(stalled) and player.screen.contains("Collapse in 2.0 s")
+  })
+}
+
 test "Enter at a screen that's still frozen lets about half a second run, and it pauses again"
     with scenarios {
   scenarios.run(main.main, autostart: false, () => {
