@@ -146,6 +146,42 @@ test "the whole warning is seen, however slow the connection is and whenever it 
   })
 }
 
+// What the player may try on a frozen screen. Enter has a test of its own.
+type Poke = resize | redraw | drop | pause
+type Pokes = List<(Poke, u8)> where 1 <= it.size <= 8
+
+test "a freeze costs at most half a second of the warning, whatever is done meanwhile" (
+  seen: Latency,
+  pokes: Pokes,
+) with scenarios {
+  set_time_limit(120s)
+  scenarios.run(main.main, autostart: false, () => {
+    var player = Remote.new()
+    player.program.type_text(overload)
+    player.watch(step * (seen + 2))
+    before = player.tenths_left()
+    for (poke, after) in pokes {
+      match poke {
+        :resize => player.program.resize(80, 24)
+        :redraw => player.program.type_text("\x0c")
+        :drop => player.program.type_text("s")
+        :pause => player.program.type_text("p")
+      }
+
+      player.freeze(step * Int(after))
+    }
+
+    // The first tick that's drawn in the freeze may be the third, and the display is rounded.
+    player.watch(step)
+    expect player.tenths_left() >= before - 7
+  })
+}
+
+fn Remote.tenths_left(self) -> Int {
+  (_, some(rest)) = @screen.cut_text("Collapse in ") else panic("there's no warning")
+  rest[..3].replace(".", "").to_int() else panic("it has no time")
+}
+
 test "the whole warning is seen if a wagon brings it on during a freeze" with scenarios {
   set_time_limit(120s)
   scenarios.run(main.main, autostart: false, () => {
