@@ -15,6 +15,7 @@ const time_to_settle = 1s
 pub shared port Link = Receipts {
   note_tick,
   note_warning,
+  note_resize,
   ask,
   note_written,
   hear,
@@ -22,7 +23,6 @@ pub shared port Link = Receipts {
   blocked_since,
   is_warning_unconfirmed,
   write_off,
-  note_resize,
   is_settled,
   forget,
 }
@@ -38,6 +38,7 @@ pub type Receipts {
   news: News = News {},                   // for the next frame
   writing_since: MonotonicTime? = none,   // while the terminal hasn't taken the last frame
   written_off: Size = 0,                  // answers that may still come, but aren't waited for
+  is_resized: Bool = false,               // since the last frame
   has_answered: Bool = false,
   matched: Size = 0,  // how many bytes of an answer the input ends with
 } where matched < answer.size
@@ -48,11 +49,22 @@ pub fn Receipts.note_tick(edit self) { @news.has_tick = true }
 
 pub fn Receipts.note_warning(edit self) { @news.has_warning = true }
 
+pub fn Receipts.note_resize(edit self) { @is_resized = true }
+
 // Returns what to write after a frame. A terminal that hasn't answered yet is only asked once.
 pub fn Receipts.ask(edit self, now: MonotonicTime) -> Text {
-  news = replace(edit @news, News {})
+  var sent = Question { asked: now, news: replace(edit @news, News {}) }
+
+  // The missing answers may be lost, or the terminal may be frozen. This one settles which, so it
+  // stands in for them all.
+  if replace(edit @is_resized, false) {
+    if @oldest_tick() is some(asked) { (sent.asked, sent.news.has_tick) = (asked, true) }
+    if @is_warning_unconfirmed() { sent.news.has_warning = true }
+    @write_off()
+  }
+
   if not @has_answered and not @unanswered.is_empty() { return "" }
-  @unanswered.push_back(Question { asked: now, news })
+  @unanswered.push_back(sent)
   @writing_since = now
   question
 }
@@ -86,11 +98,15 @@ pub fn Receipts.hear(edit self, input: [u8]) {
 // never answered may not know how, so it's taken on trust.
 pub fn Receipts.lag(self, now: MonotonicTime) -> Duration? {
   if not @has_answered { return none }
+  (@oldest_tick() else @writing_since).map(since => now - since)
+}
+
+fn Receipts.oldest_tick(self) -> MonotonicTime? {
   for sent in @unanswered {
-    if sent.news.has_tick { return now - sent.asked }
+    if sent.news.has_tick { return sent.asked }
   }
 
-  @writing_since.map(since => now - since)
+  none
 }
 
 pub fn Receipts.blocked_since(self) -> MonotonicTime? { @writing_since }
@@ -109,13 +125,9 @@ pub fn Receipts.write_off(edit self) {
 pub fn Receipts.is_settled(self) -> Bool { @unanswered.is_empty() and @written_off == 0 }
 
 // A warning that wasn't confirmed has to be, when it's drawn again.
-pub fn Receipts.note_resize(edit self) {
-  if @is_warning_unconfirmed() { @note_warning() }
-  @write_off()
-}
-
 pub fn Receipts.forget(edit self) {
-  @note_resize()
+  if @is_warning_unconfirmed() { @note_warning() }
+  @unanswered.clear()
   @written_off = 0
 }
 
