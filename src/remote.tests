@@ -448,6 +448,49 @@ fn Remote.check_clean_shell(edit self) {
   expect not @program.terminal_output()[@sent..].contains(question)
 }
 
+// Presses Ctrl-Z, and types fg a while later.
+fn Remote.suspend_and_resume(edit self) {
+  @program.type_text("\x1a")
+  @check_clean_shell()
+  @watch(2s)
+  @program.signal(:cont)
+  @watch(@latency + 100ms)
+}
+
+test "after Ctrl-Z, a game that was in play comes back paused, as it was left" with scenarios {
+  scenarios.run(main.main, autostart: false, () => {
+    var player = Remote.new(300ms)
+    player.program.type_text(overload)
+    player.watch(1300ms)
+    player.suspend_and_resume()
+    paused = player.screen
+    expect paused.contains("PAUSED    Enter or p") and paused.contains("Collapse in 1.9 s")
+    player.watch(5s)
+    expect player.screen == paused
+    player.program.type_text("p")
+    player.check_collapse(2500ms)
+  })
+}
+
+test "after Ctrl-Z, any other game comes back as it was" with scenarios {
+  scenarios.run(main.main, autostart: false, () => {
+    (keys, frozen, bottom_line) = each(
+      ("", 0s, "Enter knocks out the supports"),
+      (overload + "p", 0s, "PAUSED    Enter or p"),
+      (overload, 5s, stalled),
+      (overload, 0s, "Enter builds a new arch"),
+    )
+
+    var player = Remote.new(300ms)
+    player.program.type_text(keys)
+    player.freeze(frozen)
+    player.watch(5s)
+    expect player.screen.contains(bottom_line)
+    player.suspend_and_resume()
+    expect player.screen.contains(bottom_line)
+  })
+}
+
 test "answers that were given up on, but come after all, aren't left over for the shell"
     with scenarios {
   scenarios.run(main.main, autostart: false, () => {

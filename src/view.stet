@@ -46,7 +46,12 @@ pub fn show(edit app: App, look: Look) {
 
 fn show_game(edit app: App, look: Look, zoom: Zoom) {
   was_outside = app.game.line.is_outside()
-  ui.intercept_keys(event => event is :key(key, :plain) and handle_key(edit app, key))
+  ui.intercept_keys(event => {
+    // The event loop goes on to suspend the program, since the key isn't taken.
+    if event is :key(:char('z'), :ctrl) { app.pause() }
+    event is :key(key, :plain) and handle_key(edit app, key)
+  })
+
   if app.phase is :playing | :over and ui.every("tick", game.tick_length) { beat(edit app) }
   if app.game.line.is_outside() and not was_outside { Link.note_warning() }
   ui.canvas((edit frame) => draw(edit frame, app, look, zoom))
