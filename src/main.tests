@@ -97,6 +97,17 @@ test "on a terminal, the warning still shows after three seconds, and the arch t
   expect main() == 0 and last_screen().text().contains(expected)
 }
 
+test "it can be played, paused and quit with Caps Lock on" {
+  run_as_written()
+  (keys, expected) = each(("P", "PAUSED"), ("PP", "p pause"))
+  Stdin.after(1s, "\rAAAAAWDD" + keys)
+  Stdin.after(2s, "Q")
+  expect main() == 0
+  shown = last_screen().text()
+  expect shown.contains("THE LINE IS OUTSIDE") and shown.contains("Cart: 3/3 bags")
+  expect shown.contains(expected)
+}
+
 // A terminal that answers at once, but takes no output between these two times.
 data Blocking { from: MonotonicTime, until: MonotonicTime }
 

@@ -49,7 +49,7 @@ fn show_game(edit app: App, look: Look, zoom: Zoom) {
   ui.intercept_keys(event => {
     // The event loop goes on to suspend the program, since the key isn't taken.
     if event is :key(:char('z'), :ctrl) { app.pause() }
-    event is :key(key, :plain) and handle_key(edit app, key)
+    event is :key(key, :plain) and handle_key(edit app, without_caps(key))
   })
 
   if app.phase is :playing | :over and ui.every("tick", game.tick_length) { beat(edit app) }
@@ -80,9 +80,13 @@ fn ask_for_room(edit app: App) {
   claim app.phase == if old app.phase is :playing { :paused } else { old app.phase }
 
   app.pause()
-  if ui.is_pressed(:char('q')) { ui.quit() }
+  if ui.is_pressed(:char('q')) or ui.is_pressed(:char('Q')) { ui.quit() }
   needed = "{picture.width} by {picture.rows + text_rows}"
   ui.text("The game is waiting for a window of at least {needed}. Press q to quit.")
+}
+
+fn without_caps(key: tui.Key) -> tui.Key {
+  if key is :char(letter) { :char(letter.lower_ascii()) } else { key }
 }
 
 // Returns whether the key means anything.

@@ -66,6 +66,16 @@ test "arrows, WASD and HJKL all drive, drop and lift" {
   expect state.cart == 4 and state.carried == 1 and state.piles[3] == 1
 }
 
+test "a capital letter does what its small letter does, in any phase and any window" {
+  letter = Char(u8(each(97..=122)))
+  before = each("", "\rs", "\rp")
+  size = each((80, 24), (60, 20))
+  var small = Rig.new(), capital = Rig.new()
+  _ = (small.press(before), capital.press(before), small.resize(size), capital.resize(size))
+  expect capital.press("{letter}".upper_ascii()) == small.press("{letter}")
+  expect capital.session.has_quit() == (letter == 'q')
+}
+
 test "other keys do nothing" {
   var rig = Rig.new()
   expect rig.press("p").contains("Enter knocks out the supports")
