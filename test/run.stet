@@ -45,14 +45,16 @@ fn main() {
   wait_for(terminal, edit screen, "Cart: 3/3")
   terminal.add("\x1b[C\x1b[C".bytes)
 
-  // The terminal freezes for longer than a warning, which then has to be shown in full.
+  // The terminal freezes for longer than a warning, which has to be shown in full after the pause.
   _ = tasks.sleep(4s)
-  thawed = Clock.monotonic()
+  wait_for(terminal, edit screen, "PAUSED: the terminal stopped answering")
+  resumed = Clock.monotonic()
+  terminal.add("\r".bytes)
   wait_for(terminal, edit screen, "THE LINE IS OUTSIDE THE STONE")
   wait_for(terminal, edit screen, "The arch has fallen")
 
   // The warning is 60 beats of 50 ms, and the first may be an overdue one that runs at once.
-  if Clock.monotonic() - thawed < 3s - 50ms { panic("the warning was cut short") }
+  if Clock.monotonic() - resumed < 3s - 50ms { panic("the warning was cut short") }
   terminal.add("\r".bytes)
   wait_for(terminal, edit screen, "Enter knocks out the supports")
   terminal.add("q".bytes)
