@@ -35,3 +35,15 @@ test "a terminal that never answers is asked once, and isn't waited for" {
   expect receipts.ask(start) != "" and receipts.ask(start + 1s) == ""
   expect receipts.lag(start + 1m) is none and not receipts.is_warning_unconfirmed()
 }
+
+test "a warning that wasn't confirmed before a resize or Ctrl-Z is confirmed by the redraw" {
+  start = Clock.monotonic()
+  var receipts = three_behind(start)
+  receipts.note_warning()
+  _ = receipts.ask(start + 3s)
+  if each(true, false) { receipts.note_resize() } else { receipts.forget() }
+  _ = receipts.ask(start + 4s)
+  expect receipts.is_warning_unconfirmed()
+  receipts.hear("\x1b[0n")
+  expect not receipts.is_warning_unconfirmed()
+}

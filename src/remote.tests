@@ -279,7 +279,7 @@ test "driving the line in and out doesn't stop the game" with scenarios {
   })
 }
 
-test "a lost answer pauses the game, and one Enter lets it run to the end" with scenarios {
+test "after a lost answer, the warning runs to its end with one Enter at most" with scenarios {
   scenarios.run(main.main, autostart: false, () => {
     var player = Remote.new()
     player.program.type_text("\r")
@@ -419,6 +419,18 @@ test "resizing a frozen window doesn't use up the warning" with scenarios {
 
     player.watch(100ms)
     expect player.screen.contains(stalled) and player.screen.contains("Collapse in 2.0 s")
+  })
+}
+
+test "Enter before the pause neither puts it off nor lets the warning run" with scenarios {
+  scenarios.run(main.main, autostart: false, () => {
+    var player = Remote.new()
+    player.program.type_text(overload)
+    player.freeze(1s)
+    player.program.type_text("\r")
+    player.freeze(1100ms)
+    player.watch(step)
+    expect player.screen.contains(stalled) and player.screen.contains("Collapse in 3.0 s")
   })
 }
 
