@@ -5,6 +5,7 @@
    the sandbags, and the cart with what's in it.
 2. The line is drawn outside the stone exactly where the game counts it as outside.
 3. The arch falls only after the line has stayed outside through a whole warning that I could see.
+   README.md gives the limits.
 4. Sandbags are never created or lost.
 5. Each wagon scores its weight once, when it reaches the far bank, and nothing scores after the
    collapse.
