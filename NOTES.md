@@ -1,17 +1,22 @@
 # Notes
 
 ## Rules that must always hold
+They hold in the endless game and on market days alike.
+
 1. The line that I see balances everything that's on the bridge right now: the stones, the wagons,
    the sandbags, and the cart with what's in it.
 2. The line is drawn outside the stone exactly where the game counts it as outside.
 3. The arch falls only after the line has stayed outside through a whole warning that I could see.
    README.md gives the limits.
 4. Sandbags are never created or lost.
-5. Each wagon scores its weight once, when it reaches the far bank, and nothing scores after the
-   collapse.
-6. Once I've been shown a warning, no driving, dropping or lifting holds up its countdown, except by
-   bringing the line back inside.
+5. Each wagon scores its weight once, when it reaches the far bank, and nothing scores after an
+   ending.
+6. Once I've been shown a warning, no driving, dropping, lifting or opening of a gate holds up its
+   countdown, except by bringing the line back inside.
 7. Play never waits for the terminal for more than two seconds without pausing and saying why.
+8. Each wagon of a day is waiting, rolling or across. It sets out once, in its turn, and only by my key
+   at a ready gate.
+9. No saved best is lost or made worse, even if two copies run at once or one is killed.
 
 ## Other rules
 - Of all the lines that could carry the loads, the game shows and judges the one that runs from bank
@@ -24,9 +29,10 @@
 - A move that can't be made, such as a drop from an empty cart, does nothing.
 - A capital letter does what its small letter does, everywhere, including `Q` in a window that's too
   small.
-- Wagons come from either bank at random. They get heavier without limit and closer together, but
-  every fourth is light and quick. Each one's weight shows at the top before it arrives. As two pass,
-  their weights stand side by side.
+- In the endless game, wagons come from either bank at random. They get heavier without limit and
+  closer together, but every fourth is light and quick.
+- Each rolling wagon's weight shows at the top before it arrives. As two pass, their weights stand
+  side by side.
 - A wagon that's on the bridge when it falls scores nothing.
 - The game pauses as soon as the window is too small, and stays paused until the player carries on
   in one that's large enough. While it's too small, the keys do nothing but quit.
@@ -46,4 +52,29 @@
 - In a window with room for it, the picture is drawn two or more times as large.
 - With fewer than 256 colors, or with NO_COLOR, it's drawn in characters, and the line is `X` where
   it's outside.
-- Nothing is saved, so the best score lasts until the player quits.
+
+### Market days
+- `0` to `5` do nothing during play, or in the pause for a terminal that has stopped answering. A game
+  that's abandoned by one of them, or by quitting, sets no best.
+- Before the start, the screen lists the choices with their bests, and says how a day is played and won.
+- A day's wagon sets out 15 columns short of the bridge, and rolls a column every 0.3 s.
+- A key for a shut gate or an empty bank does nothing, then or later, and nor does one outside play.
+- Gates, sundown and the time taken go by the wagons' clock, which moves in steps of 50 ms, and stands
+  still in every pause or wait.
+- A day always shows the weights that wait on each bank with the next one marked, whether each gate is
+  ready, the score, and the seconds until sundown, rounded up. None of it hides the line or the warning.
+- Of two endings at one instant, a win comes first, then a fall, then sundown. So a wagon that gets
+  across just at sundown counts.
+- Sundown ends a warning, and the arch stands. After any ending, nothing moves the wagons or the cart.
+- Enter then sets up the next day after a win (day 5 again after day 5), and otherwise the same day.
+
+### Bests
+- Winning times are rounded up to a tenth of a second before they're compared, and a tie isn't a new
+  best. Nor is a time that another copy has already matched and saved.
+- The endless best is set when the arch falls. Market days don't count toward it.
+- Bests are read at the start and at each save, so that's when another copy's appear.
+- A damaged best counts as none, and the next save drops it, but keeps the others. A time that its day
+  couldn't be won in is damaged. A file that can't be read at all is never overwritten.
+- A save waits up to two seconds for another copy's. A best that couldn't be saved lasts until the
+  player quits, and is tried again at each later ending.
+- Trouble with reading or saving is shown before the start and after an ending.
