@@ -1,19 +1,21 @@
 // One game, from the removal of the supports to the collapse. It knows nothing about the screen.
 import ./arch { Line, Loads, span }
 import ./ballast { Ballast, Move }
+import ./market { Day }
 import ./timetable { Timetable }
-import ./traffic { Traffic, Wagon }
+import ./traffic { Side, Traffic, Wagon }
 
 pub const tick_length = 50ms
 pub const warning_ticks = 60
 
 pub type Game {
+  pub readonly day: Day?,  // none in the endless game
   pub readonly ballast: Ballast,
   pub readonly traffic: Traffic,
   pub readonly line: Line,
   // The ticks since the line was last inside the stone.
   pub readonly ticks_outside: Size = 0,
-  timetable: Timetable,
+  timetable: Timetable,  // for the endless game
 }
   // The line balances all that's on the bridge now.
   claim every x in 1..span { arch.carries(@line, x, weight_kg(@ballast, @traffic, x)) }
@@ -29,9 +31,10 @@ pub type Game {
     @ticks_outside == if @line.is_outside() { old @ticks_outside } else { 0 }
   }
 
-  // Only a tick moves a wagon or scores, and only a move shifts the cart or a bag.
-  claim every method except [tick] { @traffic == old @traffic }
+  // Only a tick or a gate changes the traffic, and only a move shifts the cart or a bag.
+  claim every method except [tick, open_gate] { @traffic == old @traffic }
   claim every method except [play] { @ballast == old @ballast }
+  claim every method { @day == old @day }
   // The collapse is final.
   claim every method {
     if (old self).has_fallen() { identical(self, old self) }
@@ -59,13 +62,14 @@ fn line_for(ballast: Ballast, traffic: Traffic) -> Line {
   arch.line_under(loads)
 }
 
-pub fn Game.new(seed: Int) -> Game {
+pub fn Game.new(seed: Int, day: Day? = none) -> Game {
   claim result.ticks_outside == 0 and result.traffic.score == 0
-  claim result.traffic.wagons.is_empty()
+  claim result.traffic.wagons.is_empty() and result.day == day
 
   start = Ballast.new()
   road = Traffic.new()
   Game {
+    day,
     ballast: start,
     traffic: road,
     line: line_for(start, road),
@@ -96,6 +100,14 @@ pub fn Game.play(edit self, move: Move) {
   if not @line.is_outside() { @ticks_outside = 0 }
 }
 
+// Lets the first wagon on this bank go, if there's one and its gate is ready.
+pub fn Game.open_gate(edit self, side: Side) {
+  if @has_fallen() or market.ticks_until_ready(side, @traffic) > 0 { return }
+  day = @day else return
+  tonnes = market.waiting(day, side, @traffic).first() else return
+  @traffic.admit(tonnes, side, market.pace, market.approach)
+}
+
 pub fn Game.tick(edit self) {
   claim if not (old self).has_fallen() {
     @ticks_outside == if @line.is_outside() { old @ticks_outside + 1 } else { 0 }
@@ -110,12 +122,18 @@ pub fn Game.tick(edit self) {
 
   // A new wagon starts from the beginning of the approach.
   claim every i in (old @traffic.wagons).size..@traffic.wagons.size {
-    @traffic.wagons[i].ticks == 0
+    @traffic.wagons[i].ticks == 0 and @traffic.wagons[i].short_by == 22
   }
+
+  // On a market day, none sets out by itself.
+  claim if @day is not none { @traffic.wagons.size == (old @traffic.wagons).size }
 
   if @has_fallen() { return }
   @traffic.tick()
-  if @timetable.tick() is some(wagon) { @traffic.admit(wagon.tonnes, wagon.from, wagon.pace) }
+  if @day is none and @timetable.tick() is some(wagon) {
+    @traffic.admit(wagon.tonnes, wagon.from, wagon.pace)
+  }
+
   @line = line_for(@ballast, @traffic)
   @ticks_outside = if @line.is_outside() { @ticks_outside + 1 } else { 0 }
 }

@@ -1,22 +1,29 @@
 // The wagons, and the score that they earn.
 import ./arch { Column, span }
 
-// How many columns from the bridge a wagon sets out, which is just out of sight.
+// How many columns from the bridge the endless game's wagons set out, which is just out of sight.
 pub const approach = 22
 
 pub type Side = left | right
 pub type Tonnes = Int where it > 0
 pub type Pace = Int where it > 0  // the ticks that it takes to roll one column
 
-pub data Wagon { tonnes: Tonnes, from: Side, pace: Pace, ticks: Size = 0 }
+pub data Wagon {
+  tonnes: Tonnes,
+  from: Side,
+  pace: Pace,
+  short_by: Size = approach,  // how many columns from the bridge it sets out
+  ticks: Size = 0,
+}
 
 // How many columns it has come since its own end of the bridge. It's negative on the approach.
-pub fn Wagon.progress(self) -> Int { @ticks / @pace - approach }
+pub fn Wagon.progress(self) -> Int { @ticks / @pace - @short_by }
 
 // Its column, which is out of the arch's range while it's on a bank.
 pub fn Wagon.position(self) -> Int {
-  // It sets out 22 columns short of the bridge, and rolls one column in every `pace` ticks.
-  claim result == if @from is :left { @ticks / @pace - 22 } else { 60 + 22 - @ticks / @pace }
+  // It sets out short of the bridge, and rolls one column in every `pace` ticks.
+  spec rolled = @ticks / @pace
+  claim result == if @from is :left { rolled - @short_by } else { 60 + @short_by - rolled }
 
   // It reaches the far end just as it earns its score.
   claim (if @from is :left { result >= span } else { result <= 0 }) == (earned(self) > 0)
@@ -30,7 +37,7 @@ pub fn Wagon.position(self) -> Int {
 pub fn Wagon.has_crossed(self) -> Bool { @progress() >= span }
 
 spec fn earned(wagon: Wagon) -> Int {
-  if wagon.ticks >= (approach + span) * wagon.pace { wagon.tonnes } else { 0 }
+  if wagon.ticks >= (wagon.short_by + span) * wagon.pace { wagon.tonnes } else { 0 }
 }
 
 // Wagons stay in the list after they've crossed, as the record of what was scored. A game has a few
@@ -41,10 +48,10 @@ pub type Traffic { pub readonly wagons: List<Wagon> = [], pub readonly score: In
 
 pub fn Traffic.new() -> Traffic { Traffic {} }
 
-pub fn Traffic.admit(edit self, tonnes: Tonnes, from: Side, pace: Pace) {
-  claim @wagons == old @wagons + [Wagon { tonnes, from, pace }] and @score == old @score
+pub fn Traffic.admit(edit self, tonnes: Tonnes, from: Side, pace: Pace, short_by: Size = approach) {
+  claim @wagons == old @wagons + [Wagon { tonnes, from, pace, short_by }] and @score == old @score
 
-  @wagons.push(Wagon { tonnes, from, pace })
+  @wagons.push(Wagon { tonnes, from, pace, short_by })
 }
 
 pub fn Traffic.tick(edit self) {

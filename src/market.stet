@@ -1,0 +1,46 @@
+// The five market days, on which wagons wait at a gate on each bank until the player lets them go.
+//
+// A gate has no state of its own. It follows from the wagons that have set out, so it can't fall
+// out of step with them.
+import ./traffic { Side, Tonnes, Traffic }
+
+pub const last_day = 5
+pub type Day = Int where 1 <= it <= last_day
+
+// A wagon sets out this many columns short of the bridge, and takes this many ticks to roll one.
+pub const approach = 15
+pub const pace = 6
+
+// How long a gate stays shut after it has let a wagon go.
+const shut_ticks = 120
+
+// The wagons that a bank starts the day with, first to last.
+pub table queue(day: Day, side: Side) -> List<Tonnes> {
+  1 | :left  => [4, 6]
+  1 | :right => [4]
+  2 | :left  => [6, 3, 7]
+  2 | :right => []
+  3 | :left  => [9, 9]
+  3 | :right => [3, 9, 9]
+  4 | :left  => [3]
+  4 | :right => [7, 9, 7, 7]
+  5 | :left  => [6, 10, 14, 8]
+  5 | :right => [4, 9, 6]
+}
+
+// The wagons that are still behind a gate, first to last.
+pub fn waiting(day: Day, side: Side, road: Traffic) -> List<Tonnes> {
+  queue(day, side)[road.wagons.count(wagon => wagon.from == side)..]
+}
+
+// It's 0 once the gate is ready.
+pub fn ticks_until_ready(side: Side, road: Traffic) -> Size {
+  claim (result == 0) == every wagon in road.wagons { wagon.from != side or wagon.ticks >= 120 }
+
+  var ticks: Size = 0
+  for wagon in road.wagons {
+    if wagon.from == side { ticks = max(ticks, shut_ticks - wagon.ticks) }
+  }
+
+  ticks
+}
