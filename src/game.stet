@@ -1,4 +1,4 @@
-// One game, from the removal of the supports to the collapse. It knows nothing about the screen.
+// One game, from the removal of the supports to its ending. It knows nothing about the screen.
 import ./arch { Line, Loads, span }
 import ./ballast { Ballast, Move }
 import ./market { Day }
@@ -8,11 +8,15 @@ import ./traffic { Side, Traffic, Wagon }
 pub const tick_length = 50ms
 pub const warning_ticks = 60
 
+pub type Ending = won | fallen | sundown
+
 pub type Game {
   pub readonly day: Day?,  // none in the endless game
   pub readonly ballast: Ballast,
   pub readonly traffic: Traffic,
   pub readonly line: Line,
+  // The wagons' clock.
+  pub readonly ticks: Size = 0,
   // The ticks since the line was last inside the stone.
   pub readonly ticks_outside: Size = 0,
   timetable: Timetable,  // for the endless game
@@ -35,9 +39,10 @@ pub type Game {
   claim every method except [tick, open_gate] { @traffic == old @traffic }
   claim every method except [play] { @ballast == old @ballast }
   claim every method { @day == old @day }
-  // The collapse is final.
+  claim every method except [tick] { @ticks == old @ticks }
+  // An ending is final.
   claim every method {
-    if (old self).has_fallen() { identical(self, old self) }
+    if (old self).has_ended() { identical(self, old self) }
   }
 
 // What rests on column x, worked out afresh for the claim above.
@@ -65,6 +70,7 @@ fn line_for(ballast: Ballast, traffic: Traffic) -> Line {
 pub fn Game.new(seed: Int, day: Day? = none) -> Game {
   claim result.ticks_outside == 0 and result.traffic.score == 0
   claim result.traffic.wagons.is_empty() and result.day == day
+  claim result.ticks == 0 and not result.has_ended()
 
   start = Ballast.new()
   road = Traffic.new()
@@ -85,6 +91,20 @@ pub fn Game.has_fallen(self) -> Bool {
   @ticks_outside > warning_ticks
 }
 
+// It's none while the game goes on. Of two that come at once, the first here counts.
+pub fn Game.ending(self) -> Ending? {
+  if @day is some(day) and @traffic.score == market.total_tonnes(day) and not @line.is_outside() {
+    return :won
+  }
+
+  if @has_fallen() { return :fallen }
+  if @day is some(day) and @time() >= market.sundown(day) { :sundown } else { none }
+}
+
+pub fn Game.has_ended(self) -> Bool { @ending() is not none }
+
+pub fn Game.time(self) -> Duration { tick_length * @ticks }
+
 // For the claim below, which can't make a call that edits its argument.
 fn after_move(take ballast: Ballast, move: Move) -> Ballast {
   ballast.apply(move)
@@ -92,9 +112,9 @@ fn after_move(take ballast: Ballast, move: Move) -> Ballast {
 }
 
 pub fn Game.play(edit self, move: Move) {
-  claim if not (old self).has_fallen() { @ballast == after_move(old @ballast, move) }
+  claim if not (old self).has_ended() { @ballast == after_move(old @ballast, move) }
 
-  if @has_fallen() { return }
+  if @has_ended() { return }
   @ballast.apply(move)
   @line = line_for(@ballast, @traffic)
   if not @line.is_outside() { @ticks_outside = 0 }
@@ -102,19 +122,20 @@ pub fn Game.play(edit self, move: Move) {
 
 // Lets the first wagon on this bank go, if there's one and its gate is ready.
 pub fn Game.open_gate(edit self, side: Side) {
-  if @has_fallen() or market.ticks_until_ready(side, @traffic) > 0 { return }
+  if @has_ended() or market.ticks_until_ready(side, @traffic) > 0 { return }
   day = @day else return
   tonnes = market.waiting(day, side, @traffic).first() else return
   @traffic.admit(tonnes, side, market.pace, market.approach)
 }
 
 pub fn Game.tick(edit self) {
-  claim if not (old self).has_fallen() {
+  claim if not (old self).has_ended() { @ticks == old @ticks + 1 }
+  claim if not (old self).has_ended() {
     @ticks_outside == if @line.is_outside() { old @ticks_outside + 1 } else { 0 }
   }
 
   // No wagon is lost, changed or held back, so each gets its one turn to score.
-  claim if not (old self).has_fallen() {
+  claim if not (old self).has_ended() {
     @traffic.wagons.size >= (old @traffic.wagons).size and every i, was in old @traffic.wagons {
       @traffic.wagons[i] == Wagon { ..was, ticks: was.ticks + 1 }
     }
@@ -128,7 +149,8 @@ pub fn Game.tick(edit self) {
   // On a market day, none sets out by itself.
   claim if @day is not none { @traffic.wagons.size == (old @traffic.wagons).size }
 
-  if @has_fallen() { return }
+  if @has_ended() { return }
+  @ticks += 1
   @traffic.tick()
   if @day is none and @timetable.tick() is some(wagon) {
     @traffic.admit(wagon.tonnes, wagon.from, wagon.pace)

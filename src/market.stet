@@ -28,6 +28,14 @@ pub table queue(day: Day, side: Side) -> List<Tonnes> {
   5 | :right => [4, 9, 6]
 }
 
+pub table sundown(day: Day) -> Duration {
+  1 or 2 or 4 => 60s
+  3           => 50s
+  5           => 70s
+}
+
+pub fn total_tonnes(day: Day) -> Int { queue(day, :left).sum() + queue(day, :right).sum() }
+
 // The wagons that are still behind a gate, first to last.
 pub fn waiting(day: Day, side: Side, road: Traffic) -> List<Tonnes> {
   queue(day, side)[road.wagons.count(wagon => wagon.from == side)..]
