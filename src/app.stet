@@ -1,6 +1,8 @@
 // A sitting: one game after another, with pauses.
 import ./ballast { Move }
 import ./game { Game }
+import ./market { Day }
+import ./traffic { Side }
 
 // How long play may stand still for the terminal before it pauses.
 const max_wait = 2s
@@ -13,29 +15,33 @@ pub type App {
   pub readonly phase: Phase = :ready,
   pub readonly ticks: Size = 0,  // since the supports came out, for animation
   pub readonly ticks_fallen: Size = 0,
-  pub readonly best_score: Int = 0,  // of the games that are over
+  pub readonly best_score: Int = 0,  // of the endless games that are over
   seed: Int,
   waiting_since: MonotonicTime? = none,  // while play stands still for the terminal
 }
-  // A game is over only when its arch has fallen.
-  claim (@phase is :over) == @game.has_fallen()
+  // A game is over exactly when it has come to an ending.
+  claim (@phase is :over) == @game.has_ended()
   // Nothing uses up more than one tick of the warning at a time, or any of it during a pause.
   claim every method {
     @game.ticks_outside <= old @game.ticks_outside + if old @phase is :playing { 1 } else { 0 }
   }
 
-  // Only a move or a tick changes a game, until it's over.
-  claim every method except [play, tick] {
+  // Only a move, a gate or a tick changes a game, until it's over or another is chosen.
+  claim every method except [play, open_gate, tick, choose] {
     if old @phase is not :over { identical(@game, old @game) }
   }
 
-  // The best score is the highest that any game has ended with.
+  // The best score is the highest that any endless game has ended with.
   claim every method {
     @best_score
-      == if @phase is :over { max(old @best_score, @game.traffic.score) } else { old @best_score }
+      == if @phase is :over and @game.day is none {
+        max(old @best_score, @game.traffic.score)
+      } else {
+        old @best_score
+      }
   }
 
-  claim if @phase is :over { @best_score >= @game.traffic.score }
+  claim if @phase is :over and @game.day is none { @best_score >= @game.traffic.score }
   // Only carrying on ends the pause for the terminal, and only waiting for it starts one.
   claim every method except [proceed, wait] { (@phase is :stalled) == (old @phase is :stalled) }
   // A wait lasts until the next tick or pause, so no key that leaves the game in play restarts it.
@@ -47,6 +53,11 @@ pub type App {
 // For claims, which can't make a call that edits its argument.
 fn after_move(take current: Game, move: Move) -> Game {
   current.play(move)
+  current
+}
+
+fn after_gate(take current: Game, side: Side) -> Game {
+  current.open_gate(side)
   current
 }
 
@@ -62,14 +73,40 @@ pub fn App.new(seed: Int) -> App {
   App { game: Game.new(seed), seed }
 }
 
-// Knocks out the supports, ends a pause, or builds a new arch after a collapse.
+// Sets up a day, or the endless game for none. A paused game is abandoned.
+pub fn App.choose(edit self, day: Day?) {
+  claim if old @phase is :ready | :paused | :over {
+    @phase is :ready and identical(@game, Game.new(@seed, day))
+  } else {
+    identical(self, old self)
+  }
+
+  if @phase is :playing | :stalled { return }
+  seed = @seed +% 1
+  self = App { game: Game.new(seed, day), seed, best_score: @best_score }
+}
+
+// What's set up after this game has ended.
+pub fn App.next_day(self) -> Day? {
+  claim result
+    == if @game.day is some(day) and @game.ending() == :won and day < 5 {
+      day + 1
+    } else {
+      @game.day
+    }
+
+  day = try @game.day
+  if @game.ending() == :won { min(day + 1, market.last_day) } else { day }
+}
+
+// Knocks out the supports, ends a pause, or builds a new arch after an ending.
 pub fn App.proceed(edit self) {
   claim @phase == if old @phase is :over { :ready } else { :playing }
-  claim if old @phase is :over { identical(@game, Game.new(@seed)) }
+  claim if old @phase is :over { identical(@game, Game.new(@seed, (old self).next_day())) }
 
   match @phase {
     :ready | :paused | :stalled | :playing => @phase = :playing
-    :over => self = App { ..App.new(@seed +% 1), best_score: @best_score }
+    :over => @choose(@next_day())
   }
 }
 
@@ -98,9 +135,19 @@ pub fn App.wait(edit self, since: MonotonicTime, now: MonotonicTime) {
 pub fn App.play(edit self, move: Move) {
   claim if old @phase is not :playing { identical(self, old self) }
   claim if old @phase is :playing { identical(@game, after_move(old @game, move)) }
+  claim @phase == old @phase or (old @phase is :playing and @phase is :over)
+
+  if @phase is not :playing { return }
+  @game.play(move)
+  @check_for_ending()
+}
+
+pub fn App.open_gate(edit self, side: Side) {
+  claim if old @phase is not :playing { identical(self, old self) }
+  claim if old @phase is :playing { identical(@game, after_gate(old @game, side)) }
   claim @phase == old @phase
 
-  if @phase is :playing { @game.play(move) }
+  if @phase is :playing { @game.open_gate(side) }
 }
 
 pub fn App.tick(edit self) {
@@ -121,8 +168,11 @@ pub fn App.tick(edit self) {
   }
 
   @game.tick()
-  if @game.has_fallen() {
-    @phase = :over
-    @best_score = max(@best_score, @game.traffic.score)
-  }
+  @check_for_ending()
+}
+
+inline fn App.check_for_ending(edit self) {
+  if not @game.has_ended() { return }
+  (@phase, @waiting_since) = (:over, none)
+  if @game.day is none { @best_score = max(@best_score, @game.traffic.score) }
 }

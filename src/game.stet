@@ -105,6 +105,9 @@ pub fn Game.has_ended(self) -> Bool { @ending() is not none }
 
 pub fn Game.time(self) -> Duration { tick_length * @ticks }
 
+// The time so far, rounded up to tenths of a second.
+pub fn Game.tenths(self) -> Size { @time().ms().ceil_div(100) }
+
 // For the claim below, which can't make a call that edits its argument.
 fn after_move(take ballast: Ballast, move: Move) -> Ballast {
   ballast.apply(move)

@@ -571,3 +571,33 @@ test "no answer is left over for the shell, however the game is left" with scena
     expect (player.program.wait_for_exit(step) is none) == (way == "\x1a")
   })
 }
+
+test "gates and sundown stand still while the terminal is frozen, and only Enter ends the pause"
+    with scenarios {
+  scenarios.run(main.main, autostart: false, () => {
+    var player = Remote.new()
+    player.program.type_text("1\rz")
+    player.watch(1s)
+    player.freeze(20s)
+    player.watch(100ms)
+    paused = player.screen
+    expect paused.contains(stalled) and paused.contains("Sundown: 59 s")
+    player.program.type_text("x20")
+    player.watch(1s)
+    expect player.screen == paused
+    player.program.type_text("\rz")
+    player.watch(1s)
+    expect player.screen.contains("4t»") and not player.screen.contains("6t»")
+  })
+}
+
+test "on a market day the whole warning is seen, and the gate keys don't hold it up"
+    with scenarios {
+  scenarios.run(main.main, autostart: false, () => {
+    var player = Remote.new(each(0s, 150ms))
+    player.program.type_text("2" + overload)
+    player.keep_pressing(["z", "x"], 30ms)
+    player.check_collapse(5s)
+    expect player.time_warned <= 3100ms + player.latency
+  })
+}

@@ -28,7 +28,8 @@ pub fn paint(current: Game, ticks: Size, ticks_fallen: Size = 0) -> Picture {
     bridge_art.paint_bridge(edit canvas)
     for wagon in current.traffic.wagons { actor_art.paint_wagon(edit canvas, wagon) }
     actor_art.paint_ballast(edit canvas, current.ballast)
-    bridge_art.paint_line(edit canvas, current.line, is_flashing: ticks / 4 % 2 == 1)
+    is_flashing = ticks / 4 % 2 == 1 and not current.has_ended()
+    bridge_art.paint_line(edit canvas, current.line, is_flashing)
   }
 
   canvas

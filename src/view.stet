@@ -5,6 +5,7 @@ import ./app { App, Phase }
 import ./ballast { Move }
 import ./game { Game }
 import ./link { Link }
+import ./market { Day }
 import ./picture { Look, Zoom }
 import ./scene
 
@@ -22,12 +23,15 @@ table move_for(key: tui.Key) -> Move? {
   else                               => none
 }
 
-table key_help(phase: Phase) -> Str {
-  :ready   => "Enter knocks out the supports    ← → drive    ↓ drop    ↑ lift    q quit"
-  :playing => "← → drive    ↓ drop a bag    ↑ lift a bag    p pause    q quit"
-  :paused  => "PAUSED    Enter or p to carry on    q quit"
-  :stalled => "PAUSED: the terminal stopped answering    Enter to carry on    q quit"
-  :over    => "Enter builds a new arch    q quit"
+table key_help(phase: Phase, next_day: Day?) -> Text {
+  :ready   | none      => "Enter knocks out the supports    ← → drive    ↓ drop    ↑ lift    q quit"
+  :ready   | _         => "Enter knocks out the supports  z x gates  ← → drive  ↓ drop  ↑ lift  q quit"
+  :playing | none      => "← → drive    ↓ drop a bag    ↑ lift a bag    p pause    q quit"
+  :playing | _         => "z left gate   x right gate   ← → drive   ↓ drop   ↑ lift   p pause   q quit"
+  :paused  | _         => "PAUSED    Enter or p to carry on    q quit    0-5 choose a game"
+  :stalled | _         => "PAUSED: the terminal stopped answering    Enter to carry on    q quit"
+  :over    | none      => "Enter builds a new arch    q quit    0-5 choose a game"
+  :over    | some(day) => "Enter sets up day {day}    q quit    0-5 choose a game"
 }
 
 // This runs again after every key or timer, so the state changes only inside a handler, or in a way
@@ -98,6 +102,10 @@ fn handle_key(edit app: App, key: tui.Key) -> Bool {
       app.proceed()
     }
     :char('p') => if app.phase is :paused { app.proceed() } else { app.pause() }
+    :char('z') => app.open_gate(:left)
+    :char('x') => app.open_gate(:right)
+    :char('0') => app.choose(none)
+    :char(digit) if Day.of(Int(digit) - Int('0')) is some(day) => app.choose(day)
     else => app.play(move_for(key) else return false)
   }
 
@@ -107,20 +115,38 @@ fn handle_key(edit app: App, key: tui.Key) -> Bool {
 fn draw(edit frame: Frame, app: App, look: Look, zoom: Zoom) {
   art = scene.paint(app.game, app.ticks, app.ticks_fallen).to_frame(look, zoom)
   var page = Frame.new((art.columns, art.rows + text_rows))
-  page.put(1, 0, "HOLD THE ARCH UP", Style { bold: true })
-  put_centered(edit page, 0, "Carried across: {app.game.traffic.score} t", Style { bold: true })
-  load = "Cart: {app.game.ballast.carried}/{ballast.cart_capacity} bags"
-  page.put(page.columns - 27, 0, load, Style {})
-  best = "Best: {app.best_score} t"
-  page.put(page.columns - best.size - 1, 0, best, Style {})
+  put_top_line(edit page, app)
   said = message(app)
   put_centered(edit page, 1, said.text, said.style)
   page.put_frame(0, 2, art)
-  put_centered(edit page, page.rows - 1, key_help(app.phase), Style {
+  put_centered(edit page, page.rows - 1, key_help(app.phase, app.next_day()), Style {
     bold: app.phase is not :playing,
   })
 
   frame.put_frame((frame.columns - page.columns) / 2, (frame.rows - page.rows) / 2, page)
+}
+
+fn put_top_line(edit page: Frame, app: App) {
+  bold = Style { bold: true }
+  score = "Carried across: {carried(app.game)} t"
+  load = "Cart: {app.game.ballast.carried}/{ballast.cart_capacity} bags"
+  if app.game.day is some(day) {
+    left = (market.sundown(day) - app.game.time()).ms().ceil_div(1000)
+    page.put(1, 0, "Day {day}  Sundown: {left} s", bold)
+    page.put(page.columns / 2 - 17, 0, score, bold)
+    page.put(page.columns - 29, 0, load, Style {})
+  } else {
+    page.put(1, 0, "HOLD THE ARCH UP", bold)
+    put_centered(edit page, 0, score, bold)
+    page.put(page.columns - 27, 0, load, Style {})
+    best = "Best: {app.best_score} t"
+    page.put(page.columns - best.size - 1, 0, best, Style {})
+  }
+}
+
+fn carried(current: Game) -> Text {
+  score = current.traffic.score
+  if current.day is some(day) { "{score} of {market.total_tonnes(day)}" } else { "{score}" }
 }
 
 fn put_centered(edit frame: Frame, row: Int, text: Str, style: Style) {
@@ -128,8 +154,14 @@ fn put_centered(edit frame: Frame, row: Int, text: Str, style: Style) {
 }
 
 fn message(app: App) -> tui.Run {
-  if app.phase is :over {
-    text = " The arch has fallen. You carried {app.game.traffic.score} tonnes across. "
+  if app.game.ending() is some(ending) {
+    score = app.game.traffic.score
+    text = match ending {
+      :won => " Every wagon is across! You won the day in {seconds(app.game.tenths())}. "
+      :fallen => " The arch has fallen. You carried {score} tonnes across. "
+      :sundown => " The day ends at sundown. The arch stands. You carried {score} tonnes across. "
+    }
+
     return tui.Run { text, style: Style { bold: true, reverse: true } }
   }
 
@@ -143,10 +175,12 @@ fn message(app: App) -> tui.Run {
   tui.Run { text: "Keep the line in the stone. Weight lifts it, so put sandbags where it sags." }
 }
 
+fn seconds(tenths: Size) -> Text { "{tenths / 10}.{tenths % 10} s" }
+
 fn warning(current: Game) -> Text {
   ticks_left = game.warning_ticks - current.ticks_outside
-  seconds = (game.tick_length * ticks_left).float_seconds()
+  time_left = (game.tick_length * ticks_left).float_seconds()
   blocks = ticks_left.ceil_div(3)
   bar = "■".repeat(blocks) + "·".repeat(game.warning_ticks / 3 - blocks)
-  " THE LINE IS OUTSIDE THE STONE! Collapse in {seconds.to_fixed(1)} s {bar} "
+  " THE LINE IS OUTSIDE THE STONE! Collapse in {time_left.to_fixed(1)} s {bar} "
 }

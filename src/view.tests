@@ -270,3 +270,179 @@ test "the screen shows the line honestly whatever is played" (
   rig.check_line(windows[window % windows.size], look)
   expect rig.screen(look).contains(alarm) == rig.app.game.line.is_outside()
 }
+
+// The rest is about market days.
+
+// Presses each group of keys when the wagons' clock gets to its time, and returns the last screen.
+fn Rig.play(edit self, presses: [(Duration, Str)]) -> Text {
+  for (time, keys) in presses {
+    while @app.game.time() < time {
+      expect @app.phase is :playing
+      @app.tick()
+    }
+
+    _ = @press(keys)
+  }
+
+  @screen()
+}
+
+fn Rig.weights_gone(self) -> List<Int> { @app.game.traffic.wagons.map(wagon => Int(wagon.tonnes)) }
+
+// This wins day 3 at 34.5 s.
+const day_3: List<(Duration, Str)> = [(0s, "3\rx"), (6s, "zx"), (12s, "zx")]
+
+test "case 1: a day ends at sundown, and a wagon that's still on the bridge scores nothing" {
+  var rig = Rig.new()
+  expect rig.press("1\rz").contains("Sundown: 60 s")
+  _ = rig.wait(89)
+  expect rig.app.game.traffic.kg_at(0) == 0
+  expect rig.wait(1).contains("Sundown: 56 s") and rig.app.game.traffic.kg_at(0) == 4000
+  expect rig.play([(22_450ms, "")]).contains("Carried across: 0 of 14 t")
+  expect rig.wait(1).lines()[0].contains("Carried across: 4 of 14 t")
+  expect rig.play([(40s, "x"), (59_950ms, "")]).contains("Sundown: 1 s")
+  expect rig.wait(1).contains("The day ends at sundown. The arch stands. You carried 4 tonnes")
+  shown = rig.wait(100)
+  expect shown.contains("Sundown: 0 s") and shown.contains("Carried across: 4 of 14 t")
+  expect shown.contains("«4t") and shown.contains("Enter sets up day 1")
+  rig.check_line((80, 24), :glyphs)
+  expect rig.press("\r").contains("Day 1  Sundown: 60 s") and rig.app.phase is :ready
+}
+
+test "case 2: a key for a shut gate does nothing, then or later, and a pause doesn't open it" {
+  var rig = Rig.new()
+  _ = rig.press("2\rzzzx")
+  expect rig.weights_gone() == [6]
+  _ = rig.wait(100)
+  _ = rig.press("p")
+  expect rig.wait(200).contains("Sundown: 55 s")
+  _ = rig.press("pz")
+  _ = rig.wait(30)
+  expect rig.weights_gone() == [6]
+  _ = rig.press("Z")
+  expect rig.weights_gone() == [6, 3]
+}
+
+test "case 3: the arch falls on a market day, and Enter sets up the same day" {
+  var rig = Rig.new()
+  _ = rig.press("2\rz")
+  expect not rig.wait(131).contains(alarm)
+  for _ in 0..60 { expect rig.wait(1).contains(alarm) }
+  expect rig.wait(1).contains("The arch has fallen. You carried 0 tonnes")
+  expect rig.press("\r").contains("Day 2  Sundown: 60 s") and rig.app.phase is :ready
+}
+
+test "case 4: a day is won as the last wagon gets across, and Enter sets up the next" {
+  var rig = Rig.new()
+  expect rig.play(day_3 + [(34_450ms, "")]).contains("Carried across: 21 of 39 t")
+  shown = rig.wait(1)
+  expect shown.contains("You won the day in 34.5 s") and shown.contains("Enter sets up day 4")
+  expect shown.contains("Carried across: 39 of 39 t")
+  expect rig.press("\r").contains("Day 4  Sundown: 60 s") and rig.app.phase is :ready
+  expect rig.press("0").contains("Best: 0 t")
+}
+
+test "case 5: a day isn't won until the line is inside" {
+  var rig = Rig.new()
+  shown = rig.play(day_3 + [(34s, "aaaaawdd"), (34_500ms, "")])
+  expect shown.contains("Carried across: 39 of 39 t") and shown.contains(alarm)
+  match each(35_500ms, 35_550ms, none) {
+    some(time) => {
+      taken = if time == 35_500ms { "35.5 s" } else { "35.6 s" }
+      expect rig.play([(time, "aa")]).contains("You won the day in {taken}")
+    }
+    none => {
+      expect rig.play([(37s, "")]).contains(alarm)
+      expect rig.wait(1).contains("The arch has fallen")
+      expect rig.press("\r").contains("Day 3  Sundown: 50 s")
+    }
+  }
+}
+
+test "case 6: a game can be chosen in a pause, but not during play" {
+  var rig = Rig.new()
+  playing = rig.press("1\rzs")
+  expect rig.press("3") == playing
+  ready = rig.press("p3")
+  expect ready.contains("Day 3  Sundown: 50 s") and ready.contains("Cart: 2/3 bags")
+  expect ready.contains("Enter knocks out the supports") and rig.press("z") == ready
+  expect rig.app.game.ballast == App.new(1).game.ballast and rig.weights_gone().is_empty()
+
+  _ = rig.press("0\r")
+  _ = rig.wait(1)
+  expect rig.weights_gone().size == 1
+  endless = rig.screen()
+  expect rig.press("zx") == endless and rig.weights_gone().size == 1
+}
+
+test "a digit sets up its game before the start, in a pause and after an ending" {
+  var rig = Rig.new()
+  _ = rig.press(each("", "2"))
+  match each(Phase.ready, Phase.paused, Phase.over) {
+    :paused => _ = rig.press("\rzsp")
+    :over => _ = rig.play_out("aaaaawdd")
+    else => {}
+  }
+
+  (key, day) = each(("0", none), ("1", 1), ("5", 5))
+  _ = rig.press(key)
+  expect rig.app.phase is :ready and rig.app.game.day == day and rig.app.ticks == 0
+  expect rig.app.game.ballast == App.new(1).game.ballast and rig.weights_gone().is_empty()
+  expect rig.press("6789/:") == rig.screen() and rig.app.game.day == day
+}
+
+test "no gate opens in a pause, after an ending or in a window that's too small" {
+  var rig = Rig.new()
+  _ = rig.press("1")
+  match each(0..3) {
+    0 => _ = rig.press("\rp")
+    1 => _ = rig.play_out("")
+    else => _ = (rig.press("\r"), rig.resize((60, 20)), rig.press("2"))
+  }
+
+  _ = rig.press("zx")
+  expect rig.weights_gone().is_empty() and rig.app.game.day == 1
+}
+
+test "an endless game that's abandoned counts for nothing" {
+  var rig = Rig.new()
+  _ = rig.press("\r")
+  while rig.app.game.traffic.score == 0 { rig.app.tick() }
+  expect rig.press("p0").contains("Best: 0 t")
+}
+
+test "sundown ends a warning, and leaves the line as it was" {
+  var rig = Rig.new()
+  expect rig.play([(0s, "1\r"), (58s, "aaaaawdd"), (59_950ms, "")]).contains(alarm)
+  _ = rig.press("")
+  for _ in 0..70 {
+    shown = rig.wait(1)
+    expect shown.contains("The arch stands") and not shown.contains(alarm)
+  }
+
+  rig.check_line((80, 24), each(Look.all))
+}
+
+// A way to win each day: the seconds at which each gate is opened, and a move every half second.
+table Solution | left: List<Int> | right: List<Int> | moves: Str {
+  day_1        | [0, 6]          | [0]              | ".........................................a..............."
+  day_2        | [0, 6, 12]      | []               | "..........d.............aaaaaa...............w....d..d..d............"
+  day_3        | [6, 12]         | [0, 6, 12]       | "....................................................................."
+  day_4        | [0]             | [8, 19, 25, 31]  | "saaaa..s.a.........w....wwd.d.d.....a.a.............dd...d............................d...d.....d.........."
+  day_5        | [4, 10, 16, 24] | [0, 6, 12]       | ".............................................d..........aaassaaawwwddd.................d....."
+}
+
+test "every day can be won, and leads to the next, or day 5 to itself" {
+  solution = each(Solution.all)
+  day = Int(solution) + 1
+  var rig = Rig.new()
+  _ = rig.press("{day}\r")
+  for beat, move in solution.moves.char_list() {
+    z = if solution.left.any(second => 2 * second == beat) { "z" } else { "" }
+    x = if solution.right.any(second => 2 * second == beat) { "x" } else { "" }
+    _ = rig.play([(500ms * beat, "{z}{x}{move}")])
+  }
+
+  expect rig.wait(10).contains("You won the day")
+  expect rig.press("\r").contains("Day {min(day + 1, 5)}  Sundown") and rig.app.phase is :ready
+}
