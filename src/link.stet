@@ -72,10 +72,14 @@ pub fn Receipts.ask(edit self, now: MonotonicTime) -> Text {
 pub fn Receipts.note_written(edit self) { @writing_since = none }
 
 // Looks for answers in the input, where they may be split across reads, and mixed with keys.
-pub fn Receipts.hear(edit self, input: [u8]) {
+//
+// Returns the input to pass on. An answer whose end comes late is taken for keys, and its 0 would
+// abandon a paused game, so that becomes a 9, which does nothing.
+pub fn Receipts.hear(edit self, input: [u8]) -> List<u8> {
   // A tick that changed nothing got no frame, and a key's frame mustn't stand in for it.
   @news.has_tick = false
 
+  var passed_on = List<u8>()
   for byte in input {
     matched = if byte == answer[@matched] {
       @matched + 1
@@ -85,12 +89,15 @@ pub fn Receipts.hear(edit self, input: [u8]) {
       0
     }
 
+    passed_on.push(if byte == '0' and matched > 0 { '9' } else { byte })
     @matched = matched % answer.size
     if matched == answer.size {
       @has_answered = true
       if @unanswered.pop_front() is none and @written_off > 0 { @written_off -= 1 }
     }
   }
+
+  passed_on
 }
 
 // The age of the oldest tick that the terminal hasn't confirmed, or none if it's up to date. A
@@ -145,8 +152,7 @@ pub Watched is ScreenIo {
 
   fn read(self, max_bytes: Size) -> ScreenIo.read {
     input = ScreenIo.read(max_bytes)
-    if input is :bytes(bytes) { Link.hear(bytes) }
-    input
+    if input is :bytes(bytes) { :bytes(Link.hear(bytes)) } else { input }
   }
 
   // Answers are lost while the program is stopped, since the shell reads them, or while a session
@@ -168,7 +174,7 @@ pub fn settle() {
   as_cleanup(() => tasks.limit_waits(time_to_settle, () => {
     while not Link.is_settled() {
       match ScreenIo.read(1) {
-        :bytes(bytes) => Link.hear(bytes)
+        :bytes(bytes) => _ = Link.hear(bytes)
         :closed | :timed_out | :canceled | :malformed => break
       }
     }

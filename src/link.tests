@@ -2,7 +2,7 @@
 fn three_behind(start: MonotonicTime) -> Receipts {
   var receipts = Receipts.new()
   _ = receipts.ask(start)
-  receipts.hear("\x1b[0n")
+  _ = receipts.hear("\x1b[0n")
   for i in 0..3 {
     receipts.note_tick()
     expect receipts.ask(start + 1s * i) == "\x1b[5n"
@@ -20,8 +20,8 @@ test "each answer confirms one frame, among any keys and however the input is sp
   split = each(0..=input.size)
   for expected in [3s, 2s, 1s] {
     expect receipts.lag(start + 3s) == expected
-    receipts.hear(input[..split])
-    receipts.hear(input[split..])
+    _ = receipts.hear(input[..split])
+    _ = receipts.hear(input[split..])
   }
 
   expect receipts.lag(start + 3s) is none
@@ -44,6 +44,6 @@ test "a warning that wasn't confirmed before a resize or Ctrl-Z is confirmed by 
   if each(true, false) { receipts.note_resize() } else { receipts.forget() }
   _ = receipts.ask(start + 4s)
   expect receipts.is_warning_unconfirmed()
-  receipts.hear("\x1b[0n")
+  _ = receipts.hear("\x1b[0n")
   expect not receipts.is_warning_unconfirmed()
 }

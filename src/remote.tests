@@ -601,3 +601,25 @@ test "on a market day the whole warning is seen, and the gate keys don't hold it
     expect player.time_warned <= 3100ms + player.latency
   })
 }
+
+test "the 0 in a terminal's answer isn't taken for a key" with scenarios {
+  scenarios.run(main.main, autostart: false, () => {
+    var player = Remote.new()
+    player.program.type_text("1\rp")
+    player.watch(100ms)
+    player.answers_to_lose = 1
+    player.program.type_text("\x0c")
+    player.watch(100ms)
+
+    // The answer comes in two pieces, perhaps just after Esc was pressed.
+    cut = each(1..4)
+    player.program.type_text(each("", "\x1b") + answer[..cut])
+    player.watch(each(0s, 20ms, 200ms, 1500ms))
+    player.program.type_text(answer[cut..])
+    player.watch(1s)
+    expect player.screen.contains("Day 1") and player.screen.contains("PAUSED")
+    player.program.type_text("0")
+    player.watch(100ms)
+    expect player.screen.contains("HOLD THE ARCH UP")
+  })
+}
