@@ -1,8 +1,10 @@
-// Paints what moves on the road: the wagons, the cart and the sandbags.
+// Paints what moves on the road: the wagons, the gates, the cart and the sandbags.
+import ./arch
 import ./ballast { Ballast }
 import ./bridge_art { deck_level }
+import ./market { Day }
 import ./picture { Ink, Picture }
-import ./traffic { Wagon }
+import ./traffic { Side, Traffic, Wagon }
 
 // The level of whatever stands on the road.
 const ground = deck_level + 1
@@ -31,6 +33,9 @@ const wagon_frames: List<List<Text>> = [
 const cart_center = 3
 const cart_sprite: List<Text> = ["cccccc", "c    c", "c    c", "r    r"]
 
+// A gate is tall enough to show above the loaded cart.
+const gate_height = 8
+
 table sprite_ink(letter: u8) -> Ink? {
   'h'  => :horse
   'w'  => :timber
@@ -52,7 +57,7 @@ fn stamp(edit canvas: Picture, sprite: [Text], center: Int, x: Int, facing: Int)
 }
 
 // A heavier wagon is stacked higher.
-pub fn paint_wagon(edit canvas: Picture, wagon: Wagon) {
+fn paint_horse_and_load(edit canvas: Picture, wagon: Wagon) {
   x = wagon.position()
   stamp(
     edit canvas,
@@ -66,11 +71,32 @@ pub fn paint_wagon(edit canvas: Picture, wagon: Wagon) {
     reach = if layer == layers - 1 { 3 } else { 4 }
     for dx in -reach..=reach { canvas.set(x + dx, ground + 3 + layer, :cargo) }
   }
+}
+
+pub fn paint_wagon(edit canvas: Picture, wagon: Wagon) {
+  paint_horse_and_load(edit canvas, wagon)
 
   // Its weight shows at the edge of the picture before it comes into sight.
   if not wagon.has_crossed() {
     text = if wagon.from is :left { "{wagon.tonnes}t»" } else { "«{wagon.tonnes}t" }
-    canvas.label(x.clamp(picture.left + 2, picture.right - 2), picture.top, text)
+    canvas.label(wagon.position().clamp(picture.left + 2, picture.right - 2), picture.top, text)
+  }
+}
+
+// Each gate stands just ahead of its first horse, who walks up to it while it's shut.
+pub fn paint_gates(edit canvas: Picture, day: Day, road: Traffic) {
+  for side in Side.all {
+    ticks_shut = market.ticks_until_ready(side, road)
+    if market.waiting(day, side, road).first() is some(tonnes) {
+      short_by = market.approach + ticks_shut.ceil_div(market.pace)
+      paint_horse_and_load(edit canvas, Wagon { tonnes, from: side, pace: market.pace, short_by })
+    }
+
+    for x in if side is :left { [-2, -1] } else { [arch.span + 1, arch.span + 2] } {
+      for level in ground..ground + gate_height {
+        canvas.set(x, level, if ticks_shut == 0 { :ready_gate } else { :shut_gate })
+      }
+    }
   }
 }
 

@@ -27,6 +27,8 @@ pub table Ink | shade: u8 | glyph: Str | tint: Color {
   stone       | 246       | "░"        | :usual
   dark_stone  | 242       | "▒"        | :usual
   glow        | 66        | "░"        | :usual
+  ready_gate  | 40        | "║"        | :green
+  shut_gate   | 172       | "╬"        | :yellow
   horse       | 95        | "m"        | :usual
   wheel       | 137       | "O"        | :usual
   cargo       | 94        | "#"        | :usual

@@ -22,6 +22,7 @@ pub fn paint(current: Game, ticks: Size, ticks_fallen: Size = 0) -> Picture {
   bridge_art.paint_supports(edit supports)
   paint_falling(edit canvas, supports, x => ticks - (x - span / 2).abs() / 10)
 
+  if current.day is some(day) { actor_art.paint_gates(edit canvas, day, current.traffic) }
   if current.has_fallen() {
     paint_collapse(edit canvas, current, ticks_fallen)
   } else {

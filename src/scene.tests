@@ -111,3 +111,25 @@ test "the collapse leaves a gap, and rubble in the river" (seed: Int) {
 
   expect List.filled_by(61, x => wreck.at(x, 0)).count(ink => ink is :stone | :dark_stone) > 10
 }
+
+test "a horse waits behind each gate that has a wagon, and the next walks up while it's shut" {
+  var current = Game.new(1, 1)
+  both_waiting = helpers.columns_with(paint(current, 40), :horse)
+  expect both_waiting == [-9, -8, -7, -6, -5, -4, -3, 63, 64, 65, 66, 67, 68, 69]
+  expect helpers.columns_with(paint(current, 40), :ready_gate) == [-2, -1, 61, 62]
+
+  // It sets out from where it stood.
+  current.open_gate(:left)
+  expect helpers.columns_with(paint(current, 40), :horse) == both_waiting
+  expect helpers.columns_with(paint(current, 40), :shut_gate) == [-2, -1]
+  for _ in 0..120 { current.tick() }
+  expect helpers.columns_with(paint(current, 40), :horse).filter(x => not 0 <= x <= 60)
+    == both_waiting
+  expect helpers.columns_with(paint(current, 40), :shut_gate).is_empty()
+}
+
+test "no horse waits on an empty bank, and the endless game has no gates" {
+  expect helpers.columns_with(paint(Game.new(1, 2), 40), :horse).all(x => x < 0)
+  expect helpers.columns_with(paint(Game.new(1), 40), each(:horse, :ready_gate, :shut_gate))
+    .is_empty()
+}

@@ -8,6 +8,7 @@ import ./link { Link }
 import ./market { Day }
 import ./picture { Look, Zoom }
 import ./scene
+import ./signs
 
 // The score and the message go above the picture, and the keys below it.
 const text_rows = 3
@@ -113,7 +114,8 @@ fn handle_key(edit app: App, key: tui.Key) -> Bool {
 }
 
 fn draw(edit frame: Frame, app: App, look: Look, zoom: Zoom) {
-  art = scene.paint(app.game, app.ticks, app.ticks_fallen).to_frame(look, zoom)
+  var art = scene.paint(app.game, app.ticks, app.ticks_fallen).to_frame(look, zoom)
+  if app.game.day is some(day) { signs.put_queues(edit art, app.game, day, look, zoom) }
   var page = Frame.new((art.columns, art.rows + text_rows))
   put_top_line(edit page, app)
   said = message(app)

@@ -1,4 +1,5 @@
 import ./screen_check
+import ./traffic { Side }
 
 const left = "\x1b[D"
 const right = "\x1b[C"
@@ -292,6 +293,55 @@ fn Rig.weights_gone(self) -> List<Int> { @app.game.traffic.wagons.map(wagon => I
 // This wins day 3 at 34.5 s.
 const day_3: List<(Duration, Str)> = [(0s, "3\rx"), (6s, "zx"), (12s, "zx")]
 
+// What's written on one bank, from the top down, in a window of 80 by 24.
+fn Rig.sign(edit self, side: Side, look: Look = :glyphs) -> Text {
+  first = if side is :left { 0 } else { 71 }
+  rows = @screen(look)
+    .lines()[8..14]
+    .map(row => row.pad_end(80).char_list()[first..first + 9].map(letter => "{letter}").join(""))
+  rows
+    .filter(row => row.bytes.any(byte => byte.is_letter()))
+    .map(row => row.words().list().join(" "))
+    .join(", ")
+}
+
+test "each bank shows its gate and its wagons, with the next one marked" {
+  look = each(Look.all)
+  var rig = Rig.new()
+  _ = rig.press("5")
+  expect rig.sign(:left, look) == "Gate z, READY, next 6 t, then 10 t, then 14 t, then 8 t"
+  expect rig.sign(:right, look) == "Gate x, READY, next 4 t, then 9 t, then 6 t"
+  expect rig.press("\rx").lines()[23].contains("z left gate   x right gate")
+  expect rig.sign(:right, look) == "Gate x, shut 6 s, next 9 t, then 6 t"
+  _ = rig.play([(5950ms, "z")])
+  expect rig.sign(:left, look) == "Gate z, shut 6 s, next 10 t, then 14 t, then 8 t"
+  expect rig.sign(:right, look) == "Gate x, shut 1 s, next 9 t, then 6 t"
+  _ = rig.wait(1)
+  expect rig.sign(:right, look) == "Gate x, READY, next 9 t, then 6 t"
+}
+
+test "nothing that a day shows hides the line or the warning, whatever is played" (
+  day: Day,
+  steps: List<(Move, Side?, u8)>,
+  window: u8,
+  look: Look,
+) {
+  var rig = Rig.new()
+  _ = rig.press("{day}\r")
+  for (move, gate, ticks) in steps {
+    rig.app.play(move)
+    if gate is some(side) { rig.app.open_gate(side) }
+    for _ in 0..ticks {
+      if rig.app.game.ticks_outside < 60 { rig.app.tick() }
+    }
+  }
+
+  rig.check_line(windows[window % windows.size], look)
+  shown = rig.screen(look)
+  expect shown.contains(alarm) == (rig.app.game.line.is_outside() and rig.app.phase is :playing)
+  expect ["Gate z", "Gate x", "Sundown: ", "Carried across: "].all(text => shown.contains(text))
+}
+
 test "case 1: a day ends at sundown, and a wagon that's still on the bridge scores nothing" {
   var rig = Rig.new()
   expect rig.press("1\rz").contains("Sundown: 60 s")
@@ -312,7 +362,8 @@ test "case 1: a day ends at sundown, and a wagon that's still on the bridge scor
 test "case 2: a key for a shut gate does nothing, then or later, and a pause doesn't open it" {
   var rig = Rig.new()
   _ = rig.press("2\rzzzx")
-  expect rig.weights_gone() == [6]
+  expect rig.weights_gone() == [6] and rig.sign(:left) == "Gate z, shut 6 s, next 3 t, then 7 t"
+  expect rig.sign(:right) == "Gate x, READY, no wagons"
   _ = rig.wait(100)
   _ = rig.press("p")
   expect rig.wait(200).contains("Sundown: 55 s")
@@ -365,6 +416,8 @@ test "case 6: a game can be chosen in a pause, but not during play" {
   expect rig.press("3") == playing
   ready = rig.press("p3")
   expect ready.contains("Day 3  Sundown: 50 s") and ready.contains("Cart: 2/3 bags")
+  expect rig.sign(:left) == "Gate z, READY, next 9 t, then 9 t"
+  expect rig.sign(:right) == "Gate x, READY, next 3 t, then 9 t, then 9 t"
   expect ready.contains("Enter knocks out the supports") and rig.press("z") == ready
   expect rig.app.game.ballast == App.new(1).game.ballast and rig.weights_gone().is_empty()
 
