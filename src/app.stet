@@ -1,5 +1,6 @@
 // A sitting: one game after another, with pauses.
 import ./ballast { Move }
+import ./bests { Bests }
 import ./game { Game }
 import ./market { Day }
 import ./traffic { Side }
@@ -15,7 +16,8 @@ pub type App {
   pub readonly phase: Phase = :ready,
   pub readonly ticks: Size = 0,  // since the supports came out, for animation
   pub readonly ticks_fallen: Size = 0,
-  pub readonly best_score: Int = 0,  // of the endless games that are over
+  pub readonly bests: Bests = Bests {},
+  pub readonly is_new_best: Bool = false,  // whether this game has set one
   seed: Int,
   waiting_since: MonotonicTime? = none,  // while play stands still for the terminal
 }
@@ -31,17 +33,22 @@ pub type App {
     if old @phase is not :over { identical(@game, old @game) }
   }
 
-  // The best score is the highest that any endless game has ended with.
+  // A game changes the bests as it ends, to the better of those and its own, and at no other time.
   claim every method {
-    @best_score
-      == if @phase is :over and @game.day is none {
-        max(old @best_score, @game.traffic.score)
+    @bests
+      == if @phase is :over and old @phase is not :over {
+        (old @bests).merged(bests.earned_by(@game))
       } else {
-        old @best_score
+        old @bests
       }
   }
 
-  claim if @phase is :over and @game.day is none { @best_score >= @game.traffic.score }
+  claim every method {
+    if @phase is :over and old @phase is not :over {
+      @is_new_best == not bests.keeps(old @bests, bests.earned_by(@game))
+    }
+  }
+
   // Only carrying on ends the pause for the terminal, and only waiting for it starts one.
   claim every method except [proceed, wait] { (@phase is :stalled) == (old @phase is :stalled) }
   // A wait lasts until the next tick or pause, so no key that leaves the game in play restarts it.
@@ -68,7 +75,7 @@ fn after_tick(take current: Game) -> Game {
 
 pub fn App.new(seed: Int) -> App {
   claim result.phase is :ready and identical(result.game, Game.new(seed))
-  claim result.best_score == 0
+  claim result.bests == Bests {}
 
   App { game: Game.new(seed), seed }
 }
@@ -83,7 +90,7 @@ pub fn App.choose(edit self, day: Day?) {
 
   if @phase is :playing | :stalled { return }
   seed = @seed +% 1
-  self = App { game: Game.new(seed, day), seed, best_score: @best_score }
+  self = App { game: Game.new(seed, day), seed, bests: @bests }
 }
 
 // What's set up after this game has ended.
@@ -174,5 +181,7 @@ pub fn App.tick(edit self) {
 inline fn App.check_for_ending(edit self) {
   if not @game.has_ended() { return }
   (@phase, @waiting_since) = (:over, none)
-  if @game.day is none { @best_score = max(@best_score, @game.traffic.score) }
+  earned = bests.earned_by(@game)
+  @is_new_best = @bests.is_beaten_by(earned)
+  @bests = @bests.merged(earned)
 }

@@ -1,6 +1,7 @@
 // The signs that stand in front of the picture. Each keeps to a place where the line can't be while
 // it's shown.
 import extra/tui { Frame, Style }
+import ./bests { Bests }
 import ./game { Game }
 import ./market { Day }
 import ./picture { Look, Zoom }
@@ -11,6 +12,14 @@ const bank_width = 9
 
 // The first row of the picture that's below the road.
 const bank_row = 6
+
+// The first row of the picture with room for the menu under a new arch.
+const menu_row = 13
+
+const how_to_play: List<Text> = [
+  "On a market day, z lets the next wagon go from the left, and x from the right.",
+  "A gate then shuts for 6 s. Win with all across by sundown and the line inside.",
+]
 
 table sign_style(look: Look) -> Style {
   :pixels => Style { color: :numbered(231), background: :numbered(233) }
@@ -42,4 +51,27 @@ fn queue_lines(current: Game, day: Day, side: Side) -> List<Text> {
   }
 
   lines
+}
+
+// Before the start: how a day is played, in the sky, and the games to choose from, under the arch.
+pub fn put_menu(edit art: Frame, chosen: Day?, records: Bests, look: Look, zoom: Zoom) {
+  for row, text in how_to_play { put_centered(edit art, row, text, sign_style(look)) }
+  for key in 0..=market.last_day {
+    day = Day.of(key)
+    title = if day is none { "Endless game" } else { "Market day {key}" }
+    mark = if day == chosen { ">" } else { " " }
+    text = " {mark} {key}  {title}   {best(records, day).pad_end(13)}"
+    put_centered(edit art, menu_row * zoom + key, text, sign_style(look))
+  }
+}
+
+pub fn best(records: Bests, day: Day?) -> Text {
+  number = day else return "Best: {records.tonnes} t"
+  if records.time(number) is some(tenths) { "Best: {seconds(tenths)}" } else { "Best: none" }
+}
+
+pub fn seconds(tenths: Int) -> Text { "{tenths / 10}.{tenths % 10} s" }
+
+pub fn put_centered(edit frame: Frame, row: Int, text: Str, style: Style) {
+  frame.put((frame.columns - text.char_count()) / 2, row, text, style)
 }

@@ -8,7 +8,7 @@ import ./link { Link }
 import ./market { Day }
 import ./picture { Look, Zoom }
 import ./scene
-import ./signs
+import ./signs { put_centered }
 
 // The score and the message go above the picture, and the keys below it.
 const text_rows = 3
@@ -116,6 +116,10 @@ fn handle_key(edit app: App, key: tui.Key) -> Bool {
 fn draw(edit frame: Frame, app: App, look: Look, zoom: Zoom) {
   var art = scene.paint(app.game, app.ticks, app.ticks_fallen).to_frame(look, zoom)
   if app.game.day is some(day) { signs.put_queues(edit art, app.game, day, look, zoom) }
+  if app.phase is :ready {
+    signs.put_menu(edit art, app.game.day, app.bests, look, zoom)
+  }
+
   var page = Frame.new((art.columns, art.rows + text_rows))
   put_top_line(edit page, app)
   said = message(app)
@@ -141,9 +145,10 @@ fn put_top_line(edit page: Frame, app: App) {
     page.put(1, 0, "HOLD THE ARCH UP", bold)
     put_centered(edit page, 0, score, bold)
     page.put(page.columns - 27, 0, load, Style {})
-    best = "Best: {app.best_score} t"
-    page.put(page.columns - best.size - 1, 0, best, Style {})
   }
+
+  best = signs.best(app.bests, app.game.day)
+  page.put(page.columns - best.size - 1, 0, best, Style {})
 }
 
 fn carried(current: Game) -> Text {
@@ -151,15 +156,14 @@ fn carried(current: Game) -> Text {
   if current.day is some(day) { "{score} of {market.total_tonnes(day)}" } else { "{score}" }
 }
 
-fn put_centered(edit frame: Frame, row: Int, text: Str, style: Style) {
-  frame.put((frame.columns - text.char_count()) / 2, row, text, style)
-}
-
 fn message(app: App) -> tui.Run {
   if app.game.ending() is some(ending) {
     score = app.game.traffic.score
     text = match ending {
-      :won => " Every wagon is across! You won the day in {seconds(app.game.tenths())}. "
+      :won => {
+        praise = if app.is_new_best { "That's a new best! " } else { "" }
+        " Every wagon is across. You won the day in {signs.seconds(app.game.tenths())}. {praise}"
+      }
       :fallen => " The arch has fallen. You carried {score} tonnes across. "
       :sundown => " The day ends at sundown. The arch stands. You carried {score} tonnes across. "
     }
@@ -176,8 +180,6 @@ fn message(app: App) -> tui.Run {
 
   tui.Run { text: "Keep the line in the stone. Weight lifts it, so put sandbags where it sags." }
 }
-
-fn seconds(tenths: Size) -> Text { "{tenths / 10}.{tenths % 10} s" }
 
 fn warning(current: Game) -> Text {
   ticks_left = game.warning_ticks - current.ticks_outside

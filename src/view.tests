@@ -357,6 +357,8 @@ test "case 1: a day ends at sundown, and a wagon that's still on the bridge scor
   expect shown.contains("«4t") and shown.contains("Enter sets up day 1")
   rig.check_line((80, 24), :glyphs)
   expect rig.press("\r").contains("Day 1  Sundown: 60 s") and rig.app.phase is :ready
+  expect rig.screen().contains("1  Market day 1   Best: none")
+    and rig.screen().contains("Best: 0 t")
 }
 
 test "case 2: a key for a shut gate does nothing, then or later, and a pause doesn't open it" {
@@ -388,8 +390,11 @@ test "case 4: a day is won as the last wagon gets across, and Enter sets up the 
   expect rig.play(day_3 + [(34_450ms, "")]).contains("Carried across: 21 of 39 t")
   shown = rig.wait(1)
   expect shown.contains("You won the day in 34.5 s") and shown.contains("Enter sets up day 4")
-  expect shown.contains("Carried across: 39 of 39 t")
+  expect shown.contains("new best")
+  expect shown.lines()[0]
+    == " Day 3  Sundown: 16 s  Carried across: 39 of 39 t  Cart: 2/3 bags  Best: 34.5 s"
   expect rig.press("\r").contains("Day 4  Sundown: 60 s") and rig.app.phase is :ready
+  expect rig.screen().contains("3  Market day 3   Best: 34.5 s")
   expect rig.press("0").contains("Best: 0 t")
 }
 
@@ -405,7 +410,7 @@ test "case 5: a day isn't won until the line is inside" {
     none => {
       expect rig.play([(37s, "")]).contains(alarm)
       expect rig.wait(1).contains("The arch has fallen")
-      expect rig.press("\r").contains("Day 3  Sundown: 50 s")
+      expect rig.press("\r").contains("> 3  Market day 3   Best: none")
     }
   }
 }
@@ -498,4 +503,39 @@ test "every day can be won, and leads to the next, or day 5 to itself" {
 
   expect rig.wait(10).contains("You won the day")
   expect rig.press("\r").contains("Day {min(day + 1, 5)}  Sundown") and rig.app.phase is :ready
+}
+
+test "before the start, the screen lists the games and says how a day is won, around the line" {
+  (size, look) = (each(windows), each(Look.all))
+  var rig = Rig.new(size)
+  expect rig.screen(look).contains("> 0  Endless game   Best: 0 t")
+  _ = rig.press(each("", "5"))
+  rig.check_line(size, look)
+  shown = rig.screen(look)
+  for day in 1..=5 {
+    expect shown.contains("{day}  Market day {day}   Best: none")
+  }
+
+  expect shown.contains("z lets the next wagon go") and shown.contains("all across by sundown")
+  expect not rig.press("\r").contains("Market day")
+}
+
+// Wins day 3, having waited this long to begin, and returns the screen.
+fn Rig.win_day_3(edit self, delay: Duration) -> Text {
+  @play([
+    (0s, "3\r"),
+    (delay, "x"),
+    (delay + 6s, "zx"),
+    (delay + 12s, "zx"),
+    (delay + 34_500ms, ""),
+  ])
+}
+
+test "only a time that's shorter by a tenth is a new best" {
+  var rig = Rig.new()
+  expect rig.win_day_3(200ms).contains("in 34.7 s. That's a new best!")
+  (delay, is_new, best) = each((100ms, true, "34.6"), (150ms, false, "34.7"), (1s, false, "34.7"))
+  _ = rig.press("3")
+  shown = rig.win_day_3(delay)
+  expect shown.contains("new best") == is_new and shown.contains("Best: {best} s")
 }
