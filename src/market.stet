@@ -2,6 +2,7 @@
 //
 // A gate has no state of its own. It follows from the wagons that have set out, so it can't fall
 // out of step with them.
+import ./arch
 import ./traffic { Side, Tonnes, Traffic }
 
 pub const last_day = 5
@@ -35,6 +36,12 @@ pub table sundown(day: Day) -> Duration {
 }
 
 pub fn total_tonnes(day: Day) -> Int { queue(day, :left).sum() + queue(day, :right).sum() }
+
+// How soon the last wagon is across, if each goes as soon as its gate is ready.
+pub fn fewest_ticks(day: Day) -> Int {
+  longest = max(queue(day, :left).size, queue(day, :right).size)
+  (longest - 1) * shut_ticks + (approach + arch.span) * pace
+}
 
 // The wagons that are still behind a gate, first to last.
 pub fn waiting(day: Day, side: Side, road: Traffic) -> List<Tonnes> {
