@@ -11,6 +11,9 @@ const max_wait = 2s
 // `stalled` is the pause for a terminal that has stopped answering.
 pub type Phase = ready | playing | paused | stalled | over
 
+// Whether the file has all of the bests.
+pub type Saving = done | due | failed
+
 pub type App {
   pub readonly game: Game,
   pub readonly phase: Phase = :ready,
@@ -18,6 +21,8 @@ pub type App {
   pub readonly ticks_fallen: Size = 0,
   pub readonly bests: Bests = Bests {},
   pub readonly is_new_best: Bool = false,  // whether this game has set one
+  pub readonly has_unread_bests: Bool = false,
+  pub readonly saving: Saving = :done,
   seed: Int,
   waiting_since: MonotonicTime? = none,  // while play stands still for the terminal
 }
@@ -34,7 +39,7 @@ pub type App {
   }
 
   // A game changes the bests as it ends, to the better of those and its own, and at no other time.
-  claim every method {
+  claim every method except [note_load, note_save] {
     @bests
       == if @phase is :over and old @phase is not :over {
         (old @bests).merged(bests.earned_by(@game))
@@ -46,8 +51,12 @@ pub type App {
   claim every method {
     if @phase is :over and old @phase is not :over {
       @is_new_best == not bests.keeps(old @bests, bests.earned_by(@game))
+        and (if @is_new_best { @saving is :due })
     }
   }
+
+  // Nothing makes a best worse, not even what's read from the file.
+  claim every method { bests.keeps(@bests, old @bests) }
 
   // Only carrying on ends the pause for the terminal, and only waiting for it starts one.
   claim every method except [proceed, wait] { (@phase is :stalled) == (old @phase is :stalled) }
@@ -90,7 +99,13 @@ pub fn App.choose(edit self, day: Day?) {
 
   if @phase is :playing | :stalled { return }
   seed = @seed +% 1
-  self = App { game: Game.new(seed, day), seed, bests: @bests }
+  self = App {
+    game: Game.new(seed, day),
+    seed,
+    bests: @bests,
+    has_unread_bests: @has_unread_bests,
+    saving: @saving,
+  }
 }
 
 // What's set up after this game has ended.
@@ -184,4 +199,27 @@ inline fn App.check_for_ending(edit self) {
   earned = bests.earned_by(@game)
   @is_new_best = @bests.is_beaten_by(earned)
   @bests = @bests.merged(earned)
+  if @is_new_best or @saving is :failed { @saving = :due }
+}
+
+pub fn App.note_load(edit self, found: Bests, is_whole: Bool) {
+  claim @bests == (old @bests).merged(found)
+
+  @bests = @bests.merged(found)
+  @has_unread_bests = not is_whole
+}
+
+// `before` is what the file held, which another copy may have bettered. It's none if the save
+// failed.
+pub fn App.note_save(edit self, before: Bests?) {
+  claim @bests == if before is some(found) { (old @bests).merged(found) } else { old @bests }
+
+  found = before else {
+    @saving = :failed
+    return
+  }
+
+  @saving = :done
+  @note_load(found, is_whole: true)
+  if not found.is_beaten_by(bests.earned_by(@game)) { @is_new_best = false }
 }

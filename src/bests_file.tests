@@ -1,16 +1,9 @@
 import sim
 import system { FakeDisk, FakeEnv }
 import tasks
+import ./helpers { bests_path, env_with_home }
 
-const path = "/home/player/.local/state/hold-the-arch-up/bests.jsonl"
-
-fn at_home() -> FakeEnv {
-  var env = FakeEnv.new()
-  env.vars["HOME"] = "/home/player"
-  env
-}
-
-with Env = at_home(), Fs, Disk, FileInfo, FileControl = FakeDisk.new()
+with Env = env_with_home(), Fs, Disk, FileInfo, FileControl = FakeDisk.new()
 
 fn time_for(day: Day, tenths: Int) -> Bests {
   var records = Bests {}
@@ -22,7 +15,7 @@ test "with no file there are no bests, and nothing is wrong" { expect load() == 
 
 test "the file has a line for each best" {
   expect save(Bests { ..time_for(3, 345), tonnes: 57 }) == Bests {}
-  expect io.read_text(path)
+  expect io.read_text(bests_path)
     == `{"game":"endless","tonnes":57}` + "\n" + `{"game":"market","day":3,"tenths":345}` + "\n"
 }
 
@@ -43,7 +36,7 @@ test "just the times that a day can be won in are believed" {
   (day, least, most) =
     each((1, 285, 600), (2, 345, 600), (3, 345, 500), (4, 405, 600), (5, 405, 700))
   tenths = each(Int.min_value(), 0, least - 1, least, most, most + 1, Int.max_value())
-  Fs.files[path] = encode(time_for(day, tenths))
+  Fs.files[bests_path] = encode(time_for(day, tenths))
   expect load()
     == if least <= tenths <= most {
       Found { bests: time_for(day, tenths) }
@@ -53,7 +46,7 @@ test "just the times that a day can be won in are believed" {
 }
 
 test "junk counts as no bests, and the next save replaces it" (junk: List<u8>) {
-  Fs.files[path] = junk
+  Fs.files[bests_path] = junk
   expect load() == Found { is_whole: false }
   expect save(time_for(3, 345)) == Bests {} and load() == Found { bests: time_for(3, 345) }
 }
@@ -66,7 +59,7 @@ test "a damaged best doesn't cost the others" {
     "\x00\x00",
   )
 
-  Fs.files[path] = concat([encode(time_for(2, 400)), damaged, "\n", encode(time_for(3, 345))])
+  Fs.files[bests_path] = concat([encode(time_for(2, 400)), damaged, "\n", encode(time_for(3, 345))])
   kept = time_for(2, 400).merged(time_for(3, 345))
   expect load() == Found { bests: kept, is_whole: false }
   expect save(Bests { tonnes: 9 }) == kept
@@ -75,7 +68,7 @@ test "a damaged best doesn't cost the others" {
 
 test "a file that can't be read is left as it is" {
   _ = save(time_for(3, 345))
-  Fs.denied = [path]
+  Fs.denied = [bests_path]
   expect load() == Found { is_whole: false } and save(time_for(1, 300)) is none
   Fs.denied = []
   expect load() == Found { bests: time_for(3, 345) }

@@ -1,4 +1,5 @@
 // For the tests of several modules: games in particular states, and a way to read a picture.
+import system { FakeEnv }
 import ./ballast { Move }
 import ./game { Game }
 import ./picture { Ink, Picture }
@@ -32,4 +33,12 @@ pub fn columns_with(canvas: Picture, ink: Ink) -> List<Int> {
   levels = List.filled_by(2 * picture.rows, i => picture.bottom + i)
   columns = List.filled_by(picture.width, i => picture.left + i)
   columns.filter(x => levels.any(level => canvas.at(x, level) == ink))
+}
+
+pub const bests_path = "/home/player/.local/state/hold-the-arch-up/bests.jsonl"
+
+pub fn env_with_home() -> FakeEnv {
+  var env = FakeEnv.new()
+  env.vars["HOME"] = "/home/player"
+  env
 }

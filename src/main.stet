@@ -7,6 +7,7 @@ import screen_io { ScreenIo }
 import terminal
 import extra/term_ui as ui
 import ./app { App }
+import ./bests_file
 import ./link { Link }
 import ./picture { Look }
 import ./view
@@ -19,6 +20,8 @@ const time_to_stop = 5s
 
 fn run_view() -> ui.Ending {
   var app = App.new(Random.below(Int.max_value()))
+  found = bests_file.load()
+  app.note_load(found.bests, found.is_whole)
   look: Look = if terminal.palette(:output) is :ansi256 | :true_color { :pixels } else { :glyphs }
   options = ui.Options { uses_mouse: false }
   ending = with ScreenIo = link.Watched {} {

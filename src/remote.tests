@@ -3,6 +3,7 @@
 import tasks
 import extra/tui
 import server/scenarios { HostProcess, start_command }
+import ./helpers
 import ./main
 
 const step = 10ms
@@ -621,5 +622,69 @@ test "the 0 in a terminal's answer isn't taken for a key" with scenarios {
     player.program.type_text("0")
     player.watch(100ms)
     expect player.screen.contains("HOLD THE ARCH UP")
+  })
+}
+
+const home = "HOME=/home/player"
+
+// Plays case 4, or case 5 if it's to take a second longer. Keys come just after their tick.
+fn Remote.win_day_3(edit self, is_slower: Bool = false) {
+  for (keys, time) in [("3\rx", 6020ms), ("zx", 6s), ("zx", 22s)] {
+    @program.type_text(keys)
+    @watch(time)
+  }
+
+  if is_slower {
+    @program.type_text("aaaaawdd")
+    @watch(1500ms)
+    @program.type_text("aa")
+  }
+
+  // It stops at the first frame that shows the win, which comes once the save is done.
+  for _ in 0..60 {
+    if not @screen.contains("You won") { @watch(step) }
+  }
+
+  expect @screen.contains(if is_slower { "won the day in 35.5 s" } else { "won the day in 34.5 s" })
+}
+
+test "case 7: a best outlasts a kill, and a slower win in another copy" with scenarios {
+  set_time_limit(120s)
+  scenarios.run(main.main, autostart: false, settings: [home], () => {
+    var first = Remote.new(), second = Remote.new()
+    expect not first.screen.contains("Couldn't read")
+    first.win_day_3()
+    first.program.signal(:kill)
+    expect first.screen.contains("new best")
+    second.win_day_3(is_slower: true)
+    expect second.screen.contains("Best: 34.5 s") and not second.screen.contains("new best")
+    second.program.type_text("q")
+    second.check_clean_shell()
+    expect Remote.new().screen.contains("3  Market day 3   Best: 34.5 s")
+  })
+}
+
+test "case 8: junk counts as no bests, and a win is then saved as usual" with scenarios {
+  set_time_limit(120s)
+  scenarios.run(main.main, autostart: false, settings: [home], () => {
+    scenarios.write_file(helpers.bests_path, "junk")
+    var player = Remote.new()
+    expect player.screen.contains("Couldn't read the saved bests")
+    expect player.screen.count("Best: none") == 5 and player.screen.contains("Best: 0 t")
+    player.win_day_3()
+    for shown in [player.screen, Remote.new().screen] {
+      expect shown.contains("Best: 34.5 s")
+      expect not shown.contains("Couldn't read") and not shown.contains("wasn't saved")
+    }
+  })
+}
+
+test "case 8: a day is still won if the home folder can't be written" with scenarios {
+  set_time_limit(120s)
+  scenarios.run(main.main, autostart: false, settings: [home], () => {
+    scenarios.main_host().edit_disk(disk => disk.denied = ["/home/player"])
+    var player = Remote.new()
+    player.win_day_3()
+    expect player.screen.contains("Your best wasn't saved")
   })
 }

@@ -65,6 +65,11 @@ pub fn put_menu(edit art: Frame, chosen: Day?, records: Bests, look: Look, zoom:
   }
 }
 
+// In the river, which is below the lowest that the line can go.
+pub fn put_notice(edit art: Frame, text: Str) {
+  put_centered(edit art, art.rows - 1, text, Style { bold: true, reverse: true })
+}
+
 pub fn best(records: Bests, day: Day?) -> Text {
   number = day else return "Best: {records.tonnes} t"
   if records.time(number) is some(tenths) { "Best: {seconds(tenths)}" } else { "Best: none" }

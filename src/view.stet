@@ -3,6 +3,7 @@ import extra/term_ui as ui
 import extra/tui { Frame, Style }
 import ./app { App, Phase }
 import ./ballast { Move }
+import ./bests_file
 import ./game { Game }
 import ./link { Link }
 import ./market { Day }
@@ -59,6 +60,9 @@ fn show_game(edit app: App, look: Look, zoom: Zoom) {
 
   if app.phase is :playing | :over and ui.every("tick", game.tick_length) { beat(edit app) }
   if app.game.line.is_outside() and not was_outside { Link.note_warning() }
+
+  // This comes before the frame, so a best that the player has seen is already safe.
+  if app.saving is :due { app.note_save(bests_file.save(app.bests)) }
   ui.canvas((edit frame) => draw(edit frame, app, look, zoom))
 }
 
@@ -120,6 +124,7 @@ fn draw(edit frame: Frame, app: App, look: Look, zoom: Zoom) {
     signs.put_menu(edit art, app.game.day, app.bests, look, zoom)
   }
 
+  if app.phase is :ready | :over { signs.put_notice(edit art, file_trouble(app)) }
   var page = Frame.new((art.columns, art.rows + text_rows))
   put_top_line(edit page, app)
   said = message(app)
@@ -149,6 +154,11 @@ fn put_top_line(edit page: Frame, app: App) {
 
   best = signs.best(app.bests, app.game.day)
   page.put(page.columns - best.size - 1, 0, best, Style {})
+}
+
+fn file_trouble(app: App) -> Text {
+  unread = if app.has_unread_bests { " Couldn't read the saved bests. " } else { "" }
+  unread + if app.saving is :failed { " Your best wasn't saved. " } else { "" }
 }
 
 fn carried(current: Game) -> Text {

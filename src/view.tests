@@ -1,3 +1,5 @@
+import system { FakeDisk }
+import ./helpers { bests_path, env_with_home }
 import ./screen_check
 import ./traffic { Side }
 
@@ -7,7 +9,9 @@ const up = "\x1b[A"
 const down = "\x1b[B"
 const alarm = "THE LINE IS OUTSIDE"
 
-with Link = link.Receipts.new()
+with Link = link.Receipts.new(),
+  Env = env_with_home(),
+  Fs, Disk, FileInfo, FileControl = FakeDisk.new()
 
 // The view, running with no terminal.
 type Rig { app: App, session: ui.Session }
@@ -538,4 +542,38 @@ test "only a time that's shorter by a tenth is a new best" {
   _ = rig.press("3")
   shown = rig.win_day_3(delay)
   expect shown.contains("new best") == is_new and shown.contains("Best: {best} s")
+}
+
+test "the endless best is saved as the arch falls, and a day that's lost saves nothing" {
+  var rig = Rig.new()
+  _ = rig.play([(0s, "1\rz"), (60s, "")])
+  expect rig.app.game.traffic.score == 4 and not Fs.files.has(bests_path)
+  _ = rig.press("0")
+  score = rig.play_out("")
+  _ = rig.screen()
+  expect score > 0 and bests_file.load().bests.tonnes == score
+}
+
+test "a win is saved even if the keys that follow it come in the same read" {
+  var rig = Rig.new()
+  _ = rig.play(day_3 + [(34s, "aaaaawdd"), (35_500ms, "aa" + each("q", "\r", "1\r"))])
+  expect bests_file.load().bests.time(3) == 355
+}
+
+test "a best that couldn't be saved is kept, and is saved at a later ending" {
+  var rig = Rig.new()
+  Fs.free_bytes = 0
+  expect rig.win_day_3(0s).contains("Your best wasn't saved")
+  expect rig.press("0").contains("Your best wasn't saved") and rig.screen().contains("34.5 s")
+  Fs.free_bytes = 1_000_000
+  _ = rig.play_out("aaaaawdd")
+  expect not rig.screen().contains("wasn't saved") and bests_file.load().bests.time(3) == 345
+}
+
+test "both troubles with the file can be read at once, and hide no stone" {
+  var rig = Rig.new()
+  rig.app.note_load(App.new(1).bests, is_whole: false)
+  Fs.denied = [bests_path]
+  expect rig.win_day_3(0s).contains("Couldn't read the saved bests.  Your best wasn't saved.")
+  rig.check_line(each(windows), each(Look.all))
 }

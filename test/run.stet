@@ -1,6 +1,7 @@
 // Types into the built program, PROGRAM, on a terminal of its own, and checks what it draws.
 //
-// It plays one short game in real time. Whole screens are tested in src/view.tests.
+// It plays one short game and one market day in real time. Whole screens are tested in
+// src/view.tests.
 import exec
 import net
 import settings
@@ -9,25 +10,34 @@ import extra/tui
 
 // Plays the program's output on `screen`, which is a terminal emulator, until that shows `text`.
 // The emulator's answers go back to the program.
-fn wait_for(terminal: net.Conn, edit screen: tui.Pane, text: Str) {
-  while not screen.frame(0).text().contains(text) {
+fn wait_for(terminal: net.Conn, edit screen: tui.Pane, text: Str, times: Int = 1) {
+  deadline = Clock.monotonic() + 60s  // The river goes on moving, so the output never dries up.
+  while screen.frame(0).text().count(text) < times {
+    if Clock.monotonic() > deadline { panic("it didn't show {text}, but {screen.frame(0).text()}") }
     output = tasks.limit_waits(10s, () => terminal.next()) catch _ { none }
     drawn = output else panic("it didn't show {text}, but {screen.frame(0).text()}")
     terminal.add(screen.push(drawn).bytes)
   }
 }
 
-fn main() {
+// The program's home is the empty folder that this script starts in.
+fn start(columns: Int, rows: Int) -> exec.Child {
   program = settings.program("PROGRAM") else panic("PROGRAM isn't set")
   options = exec.Start {
     input: :terminal,
     output: :terminal,
-    rows: 20,
-    columns: 60,
+    rows,
+    columns,
+    settings: [exec.EnvVar { name: "HOME", value: "." }],
     input_permit: exec.any_input(),
   }
 
   :started(child) = exec.start(program, options) else panic("it didn't start")
+  child
+}
+
+fn lose_a_game() {
+  child = start(60, 20)
   terminal = Exec.stream(child, :input) else panic("it has no terminal")
   var screen = tui.Pane.new(80, 24, 0)
   wait_for(terminal, edit screen, "The game is waiting for a window")
@@ -62,4 +72,35 @@ fn main() {
   // Read to the end, since it can't end while the terminal's buffer is full.
   while tasks.limit_waits(10s, () => terminal.next()) is not none {}
   if not exec.wait_for_end(child) is :exited(0) { panic("it didn't end cleanly") }
+}
+
+// Wins day 3, which needs no moves, and returns the time. Returning kills the program.
+fn win_a_day() -> Text {
+  child = start(80, 24)
+  terminal = Exec.stream(child, :input) else panic("it has no terminal")
+  var screen = tui.Pane.new(80, 24, 0)
+  wait_for(terminal, edit screen, "3  Market day 3   Best: none")
+  terminal.add("3\rx".bytes)
+  for _ in 0..2 {
+    wait_for(terminal, edit screen, "shut 3 s")
+    wait_for(terminal, edit screen, "READY", times: 2)
+    terminal.add("zx".bytes)
+  }
+
+  wait_for(terminal, edit screen, "That's a new best!")
+  (_, some(best)) =
+    screen.frame(0).text().lines()[0].cut_text("Best: ") else panic("it has no best")
+  best
+}
+
+fn find_best(best: Str) {
+  child = start(80, 24)
+  terminal = Exec.stream(child, :input) else panic("it has no terminal")
+  var screen = tui.Pane.new(80, 24, 0)
+  wait_for(terminal, edit screen, "3  Market day 3   Best: {best}")
+}
+
+fn main() {
+  lose_a_game()
+  find_best(win_a_day())
 }
