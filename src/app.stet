@@ -1,6 +1,6 @@
 // A sitting: one game after another, with pauses.
 import ./ballast { Move }
-import ./bests { Bests }
+import ./bests { Bests, Scores }
 import ./game { Game }
 import ./market { Day }
 import ./traffic { Side }
@@ -11,18 +11,12 @@ const max_wait = 2s
 // `stalled` is the pause for a terminal that has stopped answering.
 pub type Phase = ready | playing | paused | stalled | over
 
-// Whether the file has all of the bests.
-pub type Saving = done | due | failed
-
 pub type App {
   pub readonly game: Game,
   pub readonly phase: Phase = :ready,
   pub readonly ticks: Size = 0,  // since the supports came out, for animation
   pub readonly ticks_fallen: Size = 0,
-  pub readonly bests: Bests = Bests {},
-  pub readonly is_new_best: Bool = false,  // whether this game has set one
-  pub readonly has_unread_bests: Bool = false,
-  pub readonly saving: Saving = :done,
+  pub readonly scores: Scores,
   seed: Int,
   waiting_since: MonotonicTime? = none,  // while play stands still for the terminal
 }
@@ -38,26 +32,18 @@ pub type App {
     if old @phase is not :over { identical(@game, old @game) }
   }
 
-  // A game changes the bests as it ends, to the better of those and its own, and at no other time.
+  // A game counts toward the bests as it ends, and at no other time.
   claim every method except [note_load, note_save] {
-    @bests
+    @scores
       == if @phase is :over and old @phase is not :over {
-        (old @bests).merged(bests.earned_by(@game))
+        after_ending(old @scores, bests.earned_by(@game))
       } else {
-        old @bests
+        old @scores
       }
   }
 
-  claim every method {
-    if @phase is :over and old @phase is not :over {
-      @is_new_best == not bests.keeps(old @bests, bests.earned_by(@game))
-        and (if @is_new_best { @saving is :due })
-    }
-  }
-
   // Nothing makes a best worse, not even what's read from the file.
-  claim every method { bests.keeps(@bests, old @bests) }
-
+  claim every method { bests.keeps(@scores.bests, old @scores.bests) }
   // Only carrying on ends the pause for the terminal, and only waiting for it starts one.
   claim every method except [proceed, wait] { (@phase is :stalled) == (old @phase is :stalled) }
   // A wait lasts until the next tick or pause, so no key that leaves the game in play restarts it.
@@ -82,11 +68,16 @@ fn after_tick(take current: Game) -> Game {
   current
 }
 
+fn after_ending(take scores: Scores, earned: Bests) -> Scores {
+  scores.note_ending(earned)
+  scores
+}
+
 pub fn App.new(seed: Int) -> App {
   claim result.phase is :ready and identical(result.game, Game.new(seed))
-  claim result.bests == Bests {}
+  claim result.scores.bests == Bests {}
 
-  App { game: Game.new(seed), seed }
+  App { game: Game.new(seed), scores: Scores.new(), seed }
 }
 
 // Sets up a day, or the endless game for none. A paused game is abandoned.
@@ -99,13 +90,7 @@ pub fn App.choose(edit self, day: Day?) {
 
   if @phase is :playing | :stalled { return }
   seed = @seed +% 1
-  self = App {
-    game: Game.new(seed, day),
-    seed,
-    bests: @bests,
-    has_unread_bests: @has_unread_bests,
-    saving: @saving,
-  }
+  self = App { game: Game.new(seed, day), scores: @scores, seed }
 }
 
 // What's set up after this game has ended.
@@ -161,7 +146,10 @@ pub fn App.play(edit self, move: Move) {
 
   if @phase is not :playing { return }
   @game.play(move)
-  @check_for_ending()
+  if @game.has_ended() {
+    (@phase, @waiting_since) = (:over, none)
+    @scores.note_ending(bests.earned_by(@game))
+  }
 }
 
 pub fn App.open_gate(edit self, side: Side) {
@@ -190,36 +178,12 @@ pub fn App.tick(edit self) {
   }
 
   @game.tick()
-  @check_for_ending()
-}
-
-inline fn App.check_for_ending(edit self) {
-  if not @game.has_ended() { return }
-  (@phase, @waiting_since) = (:over, none)
-  earned = bests.earned_by(@game)
-  @is_new_best = @bests.is_beaten_by(earned)
-  @bests = @bests.merged(earned)
-  if @is_new_best or @saving is :failed { @saving = :due }
-}
-
-pub fn App.note_load(edit self, found: Bests, is_whole: Bool) {
-  claim @bests == (old @bests).merged(found)
-
-  @bests = @bests.merged(found)
-  @has_unread_bests = not is_whole
-}
-
-// `before` is what the file held, which another copy may have bettered. It's none if the save
-// failed.
-pub fn App.note_save(edit self, before: Bests?) {
-  claim @bests == if before is some(found) { (old @bests).merged(found) } else { old @bests }
-
-  found = before else {
-    @saving = :failed
-    return
+  if @game.has_ended() {
+    @phase = :over
+    @scores.note_ending(bests.earned_by(@game))
   }
-
-  @saving = :done
-  @note_load(found, is_whole: true)
-  if not found.is_beaten_by(bests.earned_by(@game)) { @is_new_best = false }
 }
+
+pub fn App.note_load(edit self, found: Bests, is_whole: Bool) { @scores.note_load(found, is_whole) }
+
+pub fn App.note_save(edit self, before: Bests?) { @scores.note_save(before) }

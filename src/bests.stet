@@ -53,3 +53,51 @@ pub fn Bests.is_beaten_by(self, other: Bests) -> Bool {
 
   @merged(other) != self
 }
+
+// Whether the file has all of the bests.
+pub type Saving = done | due | failed
+
+// The bests as this copy of the program knows them.
+pub type Scores {
+  pub readonly bests: Bests = Bests {},
+  pub readonly new_best: Bests? = none,  // what the last game to end set, if anything
+  pub readonly has_unread: Bool = false,
+  pub readonly saving: Saving = :done,
+}
+
+pub fn Scores.new() -> Scores { Scores {} }
+
+pub fn Scores.note_ending(edit self, earned: Bests) {
+  claim @bests == (old @bests).merged(earned)
+  claim if keeps(old @bests, earned) {
+    @new_best is none
+  } else {
+    @new_best == earned and @saving is :due
+  }
+
+  @new_best = if @bests.is_beaten_by(earned) { earned } else { none }
+  @bests = @bests.merged(earned)
+  if @new_best is not none or @saving is :failed { @saving = :due }
+}
+
+pub fn Scores.note_load(edit self, found: Bests, is_whole: Bool) {
+  claim @bests == (old @bests).merged(found)
+
+  @bests = @bests.merged(found)
+  @has_unread = not is_whole
+}
+
+// `before` is what the file held, which another copy may have bettered. It's none if the save
+// failed.
+pub fn Scores.note_save(edit self, before: Bests?) {
+  claim @bests == if before is some(found) { (old @bests).merged(found) } else { old @bests }
+
+  found = before else {
+    @saving = :failed
+    return
+  }
+
+  @saving = :done
+  @note_load(found, is_whole: true)
+  if @new_best is some(earned) and not found.is_beaten_by(earned) { @new_best = none }
+}

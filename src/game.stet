@@ -7,6 +7,7 @@ import ./traffic { Side, Traffic, Wagon }
 
 pub const tick_length = 50ms
 pub const warning_ticks = 60
+const ticks_per_tenth = 100 / tick_length.ms()
 
 pub type Ending = won | fallen | sundown
 
@@ -93,6 +94,19 @@ pub fn Game.has_fallen(self) -> Bool {
 
 // It's none while the game goes on. Of two that come at once, the first here counts.
 pub fn Game.ending(self) -> Ending? {
+  claim result
+    == if @day is some(day)
+        and @traffic.score == market.total_tonnes(day)
+        and not @line.is_outside() {
+          :won
+        } else if @ticks_outside > 60 {
+          :fallen
+        } else if @day is some(day) and 50 * @ticks >= market.sundown(day).ms() {
+          :sundown
+        } else {
+          none
+        }
+
   if @day is some(day) and @traffic.score == market.total_tonnes(day) and not @line.is_outside() {
     return :won
   }
@@ -106,7 +120,7 @@ pub fn Game.has_ended(self) -> Bool { @ending() is not none }
 pub fn Game.time(self) -> Duration { tick_length * @ticks }
 
 // The time so far, rounded up to tenths of a second.
-pub fn Game.tenths(self) -> Size { @time().ms().ceil_div(100) }
+pub fn Game.tenths(self) -> Size { @ticks.ceil_div(ticks_per_tenth) }
 
 // For the claim below, which can't make a call that edits its argument.
 fn after_move(take ballast: Ballast, move: Move) -> Ballast {

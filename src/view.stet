@@ -62,7 +62,7 @@ fn show_game(edit app: App, look: Look, zoom: Zoom) {
   if app.game.line.is_outside() and not was_outside { Link.note_warning() }
 
   // This comes before the frame, so a best that the player has seen is already safe.
-  if app.saving is :due { app.note_save(bests_file.save(app.bests)) }
+  if app.scores.saving is :due { app.note_save(bests_file.save(app.scores.bests)) }
   ui.canvas((edit frame) => draw(edit frame, app, look, zoom))
 }
 
@@ -121,7 +121,7 @@ fn draw(edit frame: Frame, app: App, look: Look, zoom: Zoom) {
   var art = scene.paint(app.game, app.ticks, app.ticks_fallen).to_frame(look, zoom)
   if app.game.day is some(day) { signs.put_queues(edit art, app.game, day, look, zoom) }
   if app.phase is :ready {
-    signs.put_menu(edit art, app.game.day, app.bests, look, zoom)
+    signs.put_menu(edit art, app.game.day, app.scores.bests, look, zoom)
   }
 
   if app.phase is :ready | :over { signs.put_notice(edit art, file_trouble(app)) }
@@ -152,13 +152,13 @@ fn put_top_line(edit page: Frame, app: App) {
     page.put(page.columns - 27, 0, load, Style {})
   }
 
-  best = signs.best(app.bests, app.game.day)
+  best = signs.best(app.scores.bests, app.game.day)
   page.put(page.columns - best.size - 1, 0, best, Style {})
 }
 
 fn file_trouble(app: App) -> Text {
-  unread = if app.has_unread_bests { " Couldn't read the saved bests. " } else { "" }
-  unread + if app.saving is :failed { " Your best wasn't saved. " } else { "" }
+  unread = if app.scores.has_unread { " Couldn't read the saved bests. " } else { "" }
+  unread + if app.scores.saving is :failed { " Your best wasn't saved. " } else { "" }
 }
 
 fn carried(current: Game) -> Text {
@@ -171,7 +171,7 @@ fn message(app: App) -> tui.Run {
     score = app.game.traffic.score
     text = match ending {
       :won => {
-        praise = if app.is_new_best { "That's a new best! " } else { "" }
+        praise = if app.scores.new_best is not none { "That's a new best! " } else { "" }
         " Every wagon is across. You won the day in {signs.seconds(app.game.tenths())}. {praise}"
       }
       :fallen => " The arch has fallen. You carried {score} tonnes across. "

@@ -74,7 +74,7 @@ fn lose_a_game() {
   if not exec.wait_for_end(child) is :exited(0) { panic("it didn't end cleanly") }
 }
 
-// Wins day 3, which needs no moves, and returns the time. Returning kills the program.
+// Wins day 3, which needs no moves, kills the program, and returns the time.
 fn win_a_day() -> Text {
   child = start(80, 24)
   terminal = Exec.stream(child, :input) else panic("it has no terminal")
@@ -88,6 +88,7 @@ fn win_a_day() -> Text {
   }
 
   wait_for(terminal, edit screen, "That's a new best!")
+  _ = take child
   (_, some(best)) =
     screen.frame(0).text().lines()[0].cut_text("Best: ") else panic("it has no best")
   best
@@ -98,6 +99,7 @@ fn find_best(best: Str) {
   terminal = Exec.stream(child, :input) else panic("it has no terminal")
   var screen = tui.Pane.new(80, 24, 0)
   wait_for(terminal, edit screen, "3  Market day 3   Best: {best}")
+  _ = take child
 }
 
 fn main() {
