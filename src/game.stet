@@ -29,6 +29,8 @@ pub type Game {
   }
   claim @line.heights[0] == 0 and @line.heights[span] == 0
   claim arch.is_centered(@line) and arch.is_in_sight(@line)
+  // Each wagon of a day sets out once, in its turn.
+  claim if @day is some(day) { market.are_in_turn(day, @traffic.wagons) }
   // The count starts again whenever the line is back inside, however briefly.
   claim if @ticks_outside > 0 { @line.is_outside() }
   // Only a tick brings the collapse nearer, and only bringing the line back inside puts it off.
@@ -94,20 +96,13 @@ pub fn Game.has_fallen(self) -> Bool {
 
 // It's none while the game goes on. Of two that come at once, the first here counts.
 pub fn Game.ending(self) -> Ending? {
-  claim result
-    == if @day is some(day)
-        and @traffic.score == market.total_tonnes(day)
-        and not @line.is_outside() {
-          :won
-        } else if @ticks_outside > 60 {
-          :fallen
-        } else if @day is some(day) and 50 * @ticks >= market.sundown(day).ms() {
-          :sundown
-        } else {
-          none
-        }
+  spec is_won = @day is some(day) and market.is_all_across(day, @traffic) and not @line.is_outside()
+  spec is_late = @day is some(day) and 50 * @ticks >= market.sundown(day).ms()
+  claim (result == :won) == is_won
+  claim (result == :fallen) == (@ticks_outside > 60)
+  claim (result == :sundown) == (is_late and not is_won and @ticks_outside <= 60)
 
-  if @day is some(day) and @traffic.score == market.total_tonnes(day) and not @line.is_outside() {
+  if @day is some(day) and market.is_all_across(day, @traffic) and not @line.is_outside() {
     return :won
   }
 
@@ -139,6 +134,23 @@ pub fn Game.play(edit self, move: Move) {
 
 // Lets the first wagon on this bank go, if there's one and its gate is ready.
 pub fn Game.open_gate(edit self, side: Side) {
+  spec before = old @traffic.wagons
+  spec place = market.gone(before, side)
+  spec is_ready = every wagon in before { wagon.from != side or wagon.ticks >= 120 }
+  claim if not (old self).has_ended()
+      and is_ready
+      and @day is some(day)
+      and place < market.queue(day, side).size {
+    @traffic.wagons
+      == before
+        + [Wagon { tonnes: market.queue(day, side)[place], from: side, pace: 6, short_by: 15 }]
+  } else {
+    identical(self, old self)
+  }
+
+  // It neither holds up a warning nor ends the game.
+  claim identical(@line, old @line) and @ending() == (old self).ending()
+
   if @has_ended() or market.ticks_until_ready(side, @traffic) > 0 { return }
   day = @day else return
   tonnes = market.waiting(day, side, @traffic).first() else return

@@ -3,7 +3,7 @@
 // A gate has no state of its own. It follows from the wagons that have set out, so it can't fall
 // out of step with them.
 import ./arch
-import ./traffic { Side, Tonnes, Traffic }
+import ./traffic { Side, Tonnes, Traffic, Wagon }
 
 pub const last_day = 5
 pub type Day = Int where 1 <= it <= last_day
@@ -43,9 +43,30 @@ pub fn fewest_ticks(day: Day) -> Int {
   (longest - 1) * shut_ticks + (approach + arch.span) * pace
 }
 
+// How many of these wagons came from this bank.
+pub spec fn gone(wagons: [Wagon], side: Side) -> Int { wagons.count(wagon => wagon.from == side) }
+
+// Says that the wagons from each bank are the first of its queue, each once and in its turn.
+pub spec fn are_in_turn(day: Day, wagons: [Wagon]) -> Bool {
+  every i, wagon in wagons {
+    place = gone(wagons[..i], wagon.from)
+    place < queue(day, wagon.from).size and wagon.tonnes == queue(day, wagon.from)[place]
+  }
+}
+
 // The wagons that are still behind a gate, first to last.
 pub fn waiting(day: Day, side: Side, road: Traffic) -> List<Tonnes> {
   queue(day, side)[road.wagons.count(wagon => wagon.from == side)..]
+}
+
+pub fn is_all_across(day: Day, road: Traffic) -> Bool {
+  claim result
+    == (every side: Side { gone(road.wagons, side) == queue(day, side).size }
+      and every wagon in road.wagons { wagon.progress() >= 60 })
+
+  waiting(day, :left, road).is_empty()
+    and waiting(day, :right, road).is_empty()
+    and road.wagons.all(wagon => wagon.has_crossed())
 }
 
 // It's 0 once the gate is ready.
