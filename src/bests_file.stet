@@ -1,14 +1,17 @@
 // Keeps the bests in a file under the player's home folder, which other copies may be using too.
+import cores
 import io
 import json { Json }
 import settings
+import tasks
 import ./bests { Bests }
 import ./game
 import ./market { Day }
 import ./traffic { Tonnes }
 
-// How long a save waits for another copy's, which may have been stopped halfway.
-const max_wait = 2s
+// The screen stands still during a load or a save. So each gives up on a disk that doesn't answer,
+// or on another copy that was stopped in the middle of its own save.
+const max_wait = 4s
 
 // Each best has a line of its own, so that damage to one doesn't cost the others.
 type Entry = endless(Tonnage) | market(Win)
@@ -68,25 +71,38 @@ fn folder() -> Path {
     else fail settings.invalid("HOME", "it isn't set")
 }
 
+fn read(place: Path) -> Found {
+  decode(io.read("{place}/bests.jsonl")) catch io.Error { reason: :missing, .. } { Found {} }
+}
+
+// Returns the bests that the file had before.
+fn merge_into(place: Path, records: Bests) -> Bests {
+  var before = Bests {}
+  io.make_folders(place)
+  io.update("{place}/bests.jsonl", contents => {
+    before = decode(contents else []).bests
+    encode(before.merged(records))
+  })
+
+  before
+}
+
 pub fn load() -> Found {
-  decode(io.read("{folder()}/bests.jsonl")) catch e {
-    Found { is_whole: e is io.Error { reason: :missing, .. } }
+  tasks.limit_waits(max_wait, () => {
+    place = folder()
+    cores.without_blocking(() => read(place))
+  }) catch _ {
+    Found { is_whole: false }
   }
 }
 
 // Saves each of these bests that's better than the file's. Returns those that the file had before,
 // or none if it couldn't be read or saved. A signal to stop doesn't cut it short.
 pub fn save(records: Bests) -> Bests? {
-  var before = Bests {}
-  as_cleanup(() => {
-    io.make_folders(folder())
-    io.update("{folder()}/bests.jsonl", wait: max_wait, contents => {
-      before = decode(contents else []).bests
-      encode(before.merged(records))
-    })
-  }) catch _ {
-    return none
+  as_cleanup(() => tasks.limit_waits(max_wait, () => {
+    place = folder()
+    cores.without_blocking(() => merge_into(place, records))
+  })) catch _ {
+    none
   }
-
-  before
 }

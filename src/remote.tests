@@ -688,3 +688,25 @@ test "case 8: a day is still won if the home folder can't be written" with scena
     expect player.screen.contains("Your best wasn't saved")
   })
 }
+
+test "a disk that doesn't answer stops neither the start nor a win" with scenarios {
+  set_time_limit(120s)
+  scenarios.run(main.main, autostart: false, settings: [home], () => {
+    scenarios.write_file(helpers.bests_path, "")
+    scenarios.main_host().edit_disk(disk => { expect disk.stall("/home/player") })
+    var player = Remote {
+      program: start_command("", has_terminal: true),
+      latency: 0s,
+      pane: tui.Pane.new(80, 24, 0),
+    }
+
+    player.watch(4100ms)
+    expect player.screen.contains("Couldn't read the saved bests")
+    for (keys, time) in [("3\rx", 6020ms), ("zx", 6s), ("zx", 22_600ms + 4s)] {
+      player.program.type_text(keys)
+      player.watch(time)
+    }
+
+    expect player.screen.contains("You won") and player.screen.contains("Your best wasn't saved")
+  })
+}
