@@ -1,5 +1,12 @@
 # Notes
 
+## Open question
+Should a warning end hurrying, or only hold it? The ticket for `f` doesn't mention warnings. At four
+times the speed one would last 0.75 s, against rule 3, and giving it more of the wagons' time would
+change results, against rule 10. So the whole game runs at the ordinary speed while the line is
+outside. It speeds up again once the line is back inside, since the ticket has only `f`, a pause or an
+ending turn hurrying off.
+
 ## Rules that must always hold
 They hold in the endless game and on market days alike.
 
@@ -17,12 +24,15 @@ They hold in the endless game and on market days alike.
 8. Each wagon of a day is waiting, rolling or across. It sets out once, in its turn, and only by my key
    at a ready gate.
 9. No saved best is lost or made worse, even if two copies run at once or one is killed.
+10. Hurrying changes no result. The same cart, bag and gate keys, at the same moments on the wagons'
+    clock, give the same ending, score and winning time.
+11. The screen says "HURRY x4" whenever the game is running fast.
 
 ## Other rules
 - Of all the lines that could carry the loads, the game shows and judges the one that runs from bank
   to bank through the middle of the end stones, and is on average as high as the middle of the stones.
-- The warning lasts three seconds, and starts afresh whenever the line has been inside, however
-  briefly.
+- The warning lasts three real seconds, even when hurrying, and starts afresh whenever the line has
+  been inside, however briefly.
 - A line that only touches the edge of the stone is inside.
 - The first and last of the cart's eleven stops are on the banks, where weight does nothing.
 - The cart and the wagons pass each other freely, and wagons never stop.
@@ -67,6 +77,18 @@ They hold in the endless game and on market days alike.
   across just at sundown counts.
 - Sundown ends a warning, and the arch stands. After any ending, nothing moves the wagons or the cart.
 - Enter then sets up the next day after a win (day 5 again after day 5), and otherwise the same day.
+
+### Hurrying
+- During play, `f` turns hurrying on or off, even in a warning. At any other time it does nothing, then
+  or later.
+- Every game starts at the ordinary speed, and every pause or ending turns hurrying off. That includes
+  Ctrl-Z, a window that's too small and the pause for the terminal, but not a shorter wait for it.
+- While hurrying is on and the line is inside, the wagons' clock takes four steps every 50 ms. They stop
+  at the step that takes the line outside or ends the game, and the rest aren't made up.
+- "HURRY x4" stands in the river. While a warning holds hurrying up, the sign says that instead.
+- The limits on waiting for the terminal are in real time, so a hurried game can be two seconds of the
+  wagons' clock ahead of the screen.
+- A hurried win counts toward the bests like any other, by the wagons' clock.
 
 ### Bests
 - Winning times are rounded up to a tenth of a second before they're compared, and a tie isn't a new
