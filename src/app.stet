@@ -8,6 +8,9 @@ import ./traffic { Side }
 // How long play may stand still for the terminal before it pauses.
 const max_wait = 2s
 
+// How many ticks a beat takes while the game is running fast.
+pub const hurry_factor = 4
+
 // `stalled` is the pause for a terminal that has stopped answering.
 pub type Phase = ready | playing | paused | stalled | over
 
@@ -17,6 +20,7 @@ pub type App {
   pub readonly ticks: Size = 0,  // since the supports came out, for animation
   pub readonly ticks_fallen: Size = 0,
   pub readonly scores: Scores,
+  pub readonly is_hurrying: Bool = false,
   seed: Int,
   waiting_since: MonotonicTime? = none,  // while play stands still for the terminal
 }
@@ -28,7 +32,7 @@ pub type App {
   }
 
   // Only a move, a gate or a tick changes a game, until it's over or another is chosen.
-  claim every method except [play, open_gate, tick, choose] {
+  claim every method except [play, open_gate, tick, beat, choose] {
     if old @phase is not :over { identical(@game, old @game) }
   }
 
@@ -48,8 +52,14 @@ pub type App {
   claim every method except [proceed, wait] { (@phase is :stalled) == (old @phase is :stalled) }
   // A wait lasts until the next tick or pause, so no key that leaves the game in play restarts it.
   claim if @phase is not :playing { @waiting_since is none }
-  claim every method except [tick, wait] {
+  claim every method except [tick, beat, wait] {
     if @phase is :playing { @waiting_since == old @waiting_since }
+  }
+
+  // Any pause or ending turns hurrying off, and nothing else but its own key turns it on or off.
+  claim if @phase is not :playing { not @is_hurrying }
+  claim every method except [toggle_hurry] {
+    @is_hurrying == (old @is_hurrying and @phase is :playing)
   }
 
 // For claims, which can't make a call that edits its argument.
@@ -121,10 +131,10 @@ pub fn App.pause(edit self) {
   claim @phase == if old @phase is :playing { :paused } else { old @phase }
 
   if @phase is :playing { @phase = :paused }
-  @waiting_since = none
+  (@waiting_since, @is_hurrying) = (none, false)
 }
 
-// Takes the place of a tick while play stands still for the terminal, as it has at least `since`.
+// Takes the place of a beat while play stands still for the terminal, as it has at least `since`.
 pub fn App.wait(edit self, since: MonotonicTime, now: MonotonicTime) {
   spec began = (old @waiting_since) else since
   claim @phase == if old @phase is :playing and now - began >= 2s { :stalled } else { old @phase }
@@ -132,10 +142,10 @@ pub fn App.wait(edit self, since: MonotonicTime, now: MonotonicTime) {
 
   if @phase is not :playing { return }
   start = @waiting_since else since
-  (@phase, @waiting_since) = if now - start >= max_wait {
-    (:stalled, none)
+  if now - start >= max_wait {
+    (@phase, @waiting_since, @is_hurrying) = (:stalled, none, false)
   } else {
-    (:playing, start)
+    @waiting_since = start
   }
 }
 
@@ -147,7 +157,7 @@ pub fn App.play(edit self, move: Move) {
   if @phase is not :playing { return }
   @game.play(move)
   if @game.has_ended() {
-    (@phase, @waiting_since) = (:over, none)
+    (@phase, @waiting_since, @is_hurrying) = (:over, none, false)
     @scores.note_ending(bests.earned_by(@game))
   }
 }
@@ -179,8 +189,25 @@ pub fn App.tick(edit self) {
 
   @game.tick()
   if @game.has_ended() {
-    @phase = :over
+    (@phase, @is_hurrying) = (:over, false)
     @scores.note_ending(bests.earned_by(@game))
+  }
+}
+
+pub fn App.toggle_hurry(edit self) {
+  if @phase is :playing { @is_hurrying = not @is_hurrying }
+}
+
+// A warning holds hurrying up, so that the player gets all three seconds of it.
+pub fn App.is_fast(self) -> Bool { @is_hurrying and not @game.line.is_outside() }
+
+// What happens in 50 ms of real time. A fast beat stops at the tick that brings a warning or an
+// ending, so that those are seen from their start.
+pub fn App.beat(edit self) {
+  ticks = if @is_fast() { hurry_factor } else { 1 }
+  for _ in 0..ticks {
+    @tick()
+    if not @is_fast() { break }
   }
 }
 
