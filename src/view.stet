@@ -1,7 +1,7 @@
 // What the screen shows, and what each key does.
 import extra/term_ui as ui
 import extra/tui { Frame, Style }
-import ./app { App, Phase }
+import ./app { App, Phase, hurry_factor }
 import ./ballast { Move }
 import ./bests_file
 import ./game { Game }
@@ -28,8 +28,8 @@ table move_for(key: tui.Key) -> Move? {
 table key_help(phase: Phase, next_day: Day?) -> Text {
   :ready   | none      => "Enter knocks out the supports    ← → drive    ↓ drop    ↑ lift    q quit"
   :ready   | _         => "Enter knocks out the supports  z x gates  ← → drive  ↓ drop  ↑ lift  q quit"
-  :playing | none      => "← → drive    ↓ drop a bag    ↑ lift a bag    p pause    q quit"
-  :playing | _         => "z left gate   x right gate   ← → drive   ↓ drop   ↑ lift   p pause   q quit"
+  :playing | none      => "← → drive    ↓ drop a bag    ↑ lift a bag    f hurry    p pause    q quit"
+  :playing | _         => "z left gate  x right gate  ← → drive  ↓ drop  ↑ lift  f hurry  p pause  q quit"
   :paused  | _         => "PAUSED    Enter or p to carry on    q quit    0-5 choose a game"
   :stalled | _         => "PAUSED: the terminal stopped answering    Enter to carry on    q quit"
   :over    | none      => "Enter builds a new arch    q quit    0-5 choose a game"
@@ -72,7 +72,7 @@ fn beat(edit app: App) {
     // The first beats are skipped while the terminal won't take a frame.
     app.wait(since: Link.blocked_since() else (now - game.tick_length), now)
   } else {
-    app.tick()
+    app.beat()
     Link.note_tick()
   }
 }
@@ -107,6 +107,7 @@ fn handle_key(edit app: App, key: tui.Key) -> Bool {
       app.proceed()
     }
     :char('p') => if app.phase is :paused { app.proceed() } else { app.pause() }
+    :char('f') => app.toggle_hurry()
     :char('z') => app.open_gate(:left)
     :char('x') => app.open_gate(:right)
     :char('0') => app.choose(none)
@@ -125,6 +126,7 @@ fn draw(edit frame: Frame, app: App, look: Look, zoom: Zoom) {
   }
 
   if app.phase is :ready | :over { signs.put_notice(edit art, file_trouble(app)) }
+  if app.is_hurrying { signs.put_notice(edit art, hurry_notice(app)) }
   var page = Frame.new((art.columns, art.rows + text_rows))
   put_top_line(edit page, app)
   said = message(app)
@@ -159,6 +161,14 @@ fn put_top_line(edit page: Frame, app: App) {
 fn file_trouble(app: App) -> Text {
   unread = if app.scores.has_unread { " Couldn't read the saved bests. " } else { "" }
   unread + if app.scores.saving is :failed { " Your best wasn't saved. " } else { "" }
+}
+
+fn hurry_notice(app: App) -> Text {
+  if app.is_fast() {
+    " HURRY x{hurry_factor} "
+  } else {
+    " Hurrying waits until the line is inside "
+  }
 }
 
 fn carried(current: Game) -> Text {

@@ -276,7 +276,7 @@ test "the screen shows the line honestly whatever is played" (
   expect rig.screen(look).contains(alarm) == rig.app.game.line.is_outside()
 }
 
-// The rest is about market days.
+// Market days.
 
 // Presses each group of keys when the wagons' clock gets to its time, and returns the last screen.
 fn Rig.play(edit self, presses: [(Duration, Str)]) -> Text {
@@ -315,7 +315,7 @@ test "each bank shows its gate and its wagons, with the next one marked" {
   _ = rig.press("5")
   expect rig.sign(:left, look) == "Gate z, READY, next 6 t, then 10 t, then 14 t, then 8 t"
   expect rig.sign(:right, look) == "Gate x, READY, next 4 t, then 9 t, then 6 t"
-  expect rig.press("\rx").lines()[23].contains("z left gate   x right gate")
+  expect rig.press("\rx").lines()[23].contains("z left gate  x right gate")
   expect rig.sign(:right, look) == "Gate x, shut 6 s, next 9 t, then 6 t"
   _ = rig.play([(5950ms, "z")])
   expect rig.sign(:left, look) == "Gate z, shut 6 s, next 10 t, then 14 t, then 8 t"
@@ -576,4 +576,211 @@ test "both troubles with the file can be read at once, and hide no stone" {
   Fs.denied = [bests_path]
   expect rig.win_day_3(0s).contains("Couldn't read the saved bests.  Your best wasn't saved.")
   rig.check_line(each(windows), each(Look.all))
+}
+
+// Hurrying. Here `wait` counts beats of 50 ms of real time.
+
+const hurry = "HURRY x4"
+const held = "Hurrying waits until the line is inside"
+
+fn Rig.check_ordinary_speed(edit self) {
+  before = @app.game.time()
+  for _ in 0..20 {
+    shown = @wait(1)
+    expect not shown.contains(hurry) and not shown.contains(held)
+  }
+
+  expect @app.game.time() == before + 1s
+}
+
+test "hurry case 1: the gates, the wagons and sundown run four times as fast" {
+  var rig = Rig.new()
+  expect rig.press("4\rzf").contains(hurry)
+  _ = rig.wait(29)
+  expect rig.sign(:left) == "Gate z, shut 1 s, no wagons"
+  _ = rig.wait(1)
+  expect rig.sign(:left) == "Gate z, READY, no wagons"
+  expect rig.wait(82).contains("Carried across: 0 of 33 t")
+  expect rig.wait(1).contains("Carried across: 3 of 33 t")
+  expect rig.wait(186).contains(hurry)
+  shown = rig.wait(1)
+  expect shown.contains("The day ends at sundown") and shown.contains("Sundown: 0 s")
+  expect not shown.contains(hurry)
+  expect rig.press("\r\r").contains("Day 4  Sundown: 60 s")
+  rig.check_ordinary_speed()
+}
+
+test "hurry case 2: f turns hurrying off again" {
+  var rig = Rig.new()
+  _ = rig.press("2\rF")
+  expect rig.wait(100).contains(hurry)
+  shown = rig.press("f")
+  expect shown.contains("Sundown: 40 s") and not shown.contains(hurry)
+  expect rig.wait(100).contains("Sundown: 35 s")
+}
+
+test "hurry case 3: a hurried win is timed by the wagons' clock, and is saved as a best" {
+  var rig = Rig.new()
+  _ = rig.play(day_3 + [(26_500ms, "f")])
+  expect rig.wait(39).contains(hurry)
+  shown = rig.wait(1)
+  expect shown.contains("You won the day in 34.5 s. That's a new best!")
+  expect not shown.contains(hurry) and bests_file.load().bests.time(3) == 345
+}
+
+test "hurry case 4: each cart or bag key acts once, and leaves hurrying on" {
+  var rig = Rig.new()
+  _ = rig.press("1\rf")
+  _ = rig.wait(20)
+  expect rig.press("ssa").contains(hurry)
+  expect rig.wait(20).contains(hurry) and rig.app.game.time() == 8s
+  state = rig.app.game.ballast
+  expect state.piles[5] == 2 and state.cart == 4 and state.carried == 0
+}
+
+test "hurry case 5: f does nothing before the start or in a pause, and a pause ends hurrying" {
+  var rig = Rig.new()
+  ready = rig.press("2")
+  expect rig.press("f") == ready
+  _ = rig.press("\r")
+  rig.check_ordinary_speed()
+
+  expect rig.press("f").contains(hurry)
+  paused = rig.press("p")
+  expect not paused.contains(hurry) and rig.press("f") == paused
+  _ = rig.press("p")
+  rig.check_ordinary_speed()
+
+  expect rig.press("f").contains(hurry)
+  _ = (rig.resize((60, 20)), rig.press(each("", "f")))
+  expect rig.resize((80, 24)).contains("PAUSED")
+  _ = rig.press(each("p", "\r"))
+  rig.check_ordinary_speed()
+}
+
+test "hurry case 6: the endless game's first wagon reaches the bridge four times as soon" {
+  (keys, beats) = each(("\rf", 33), ("\r", 132))
+  var rig = Rig.new()
+  _ = rig.press(keys)
+  _ = rig.wait(beats)
+  expect rig.app.game.traffic.wagons[0].progress() == -1
+  _ = rig.wait(1)
+  expect rig.app.game.traffic.wagons[0].progress() == 0
+}
+
+test "f does nothing after an ending, and a win by a move ends hurrying" {
+  var rig = Rig.new()
+  won = rig.play(day_3 + [(34s, "faaaaawdd"), (35_500ms, "aa")])
+  expect won.contains("You won") and not won.contains(hurry) and not won.contains(held)
+  expect rig.press(each("", "f")) == won
+  _ = rig.press("\r\r")
+  rig.check_ordinary_speed()
+}
+
+test "a warning holds hurrying up for its three seconds, and says so" {
+  var rig = Rig.new()
+  _ = rig.press(each("\rfaaaaawdd", "\raaaaawddf"))
+  for _ in 0..60 {
+    shown = rig.wait(1)
+    expect shown.contains(alarm) and shown.contains(held) and not shown.contains(hurry)
+  }
+
+  fallen = rig.wait(1)
+  expect fallen.contains("The arch has fallen") and not fallen.contains(held)
+}
+
+test "hurrying goes on after a warning, unless f turned it off meanwhile" {
+  var rig = Rig.new()
+  _ = rig.press("1\rfaaaaawdd")
+  _ = rig.wait(20)
+  if each(true, false) {
+    expect rig.press("aa").contains(hurry)
+    expect rig.wait(20).contains(hurry) and rig.app.game.time() == 5s
+  } else {
+    expect not rig.press("f").contains(held)
+    _ = rig.press("aa")
+    rig.check_ordinary_speed()
+  }
+}
+
+test "during play, the bottom line names f with the other keys" {
+  (keys, expected) = each(
+    ("\r", "← → drive    ↓ drop a bag    ↑ lift a bag    f hurry    p pause    q quit"),
+    ("1\r", "z left gate  x right gate  ← → drive  ↓ drop  ↑ lift  f hurry  p pause  q quit"),
+  )
+
+  var rig = Rig.new()
+  expect rig.press(keys + each("", "f")).lines()[23].trim() == expected
+}
+
+test "the sign for hurrying covers only the river" {
+  (size, look) = (each(windows), each(Look.all))
+  var rig = Rig.new(size)
+  (keys, sign) = each(("\r", hurry), ("5\rzx", hurry), ("5\rzxaaaaawdd", held))
+  _ = rig.press(keys)
+  before = rig.screen(look).lines().map(row => "{row}")
+  _ = rig.press("f")
+  expect rig.screen(look).contains(sign)
+  for number, row in rig.screen(look).lines() {
+    (start, rest) = row.cut_text(" {sign} ")
+    was = before[number]
+    if rest is some(end) {
+      expect was.starts_with(start) and was.ends_with(end)
+      expect was[start.size..was.size - end.size].chars.all(glyph => glyph is '~' | '-' | '▀')
+    } else {
+      expect row == was
+    }
+  }
+
+  rig.check_line(size, look)
+}
+
+table Press | keys: Str {
+  hurry     | "f"
+  pause     | "p"
+  enter     | "\r"
+  day       | "3"
+  gates     | "zx"
+  overload  | "aaaaawdd"
+  back      | "aa"
+}
+
+type Beats = Int where 0 <= it <= 40
+type Presses = List<(Press, Beats)> where it.size <= 12
+
+test "the screen says so exactly when the game is running fast, whatever is pressed" (
+  seed: Int,
+  presses: Presses,
+) {
+  var rig = Rig.new(seed: seed)
+  _ = rig.press("\rf")
+  for (press, beats) in presses {
+    var shown = rig.press(press.keys)
+    for _ in 0..beats {
+      (was_said, before) = (shown.contains(hurry), rig.app.game.ticks)
+      shown = rig.wait(1)
+      taken = rig.app.game.ticks - before
+      if not was_said {
+        expect taken <= 1
+      } else if shown.contains(hurry) {
+        expect taken == 4
+      } else {
+        expect 1 <= taken <= 4 and (shown.contains(alarm) or rig.app.phase is :over)
+      }
+    }
+  }
+}
+
+test "the terminal has to confirm a warning that a fast beat brings just as a key ends another" {
+  var rig = Rig.new()
+
+  // The wagon takes the line outside at 6.6 s, and the cart does so sooner if it drives toward it.
+  expect rig.play([(0s, "2\rzf"), (6500ms, "a")]).contains(alarm)
+  expect Link.note_warning.calls.size == 1
+
+  // A beat and a key that are due together are separate events, and the beat goes first.
+  rig.session.send_keys("d")
+  expect rig.wait(1).contains(hurry) and rig.app.game.time() == 6550ms
+  expect rig.wait(1).contains(alarm) and rig.app.game.time() == 6600ms
+  expect Link.note_warning.calls.size == 2
 }
