@@ -1,7 +1,7 @@
 // Types into the built program, PROGRAM, on a terminal of its own, and checks what it draws.
 //
-// It plays one short game and one market day in real time. Whole screens are tested in
-// src/view.tests.
+// It plays one short game and one market day in real time, and hurries another. Whole screens are
+// tested in src/view.tests.
 import exec
 import net
 import settings
@@ -102,7 +102,24 @@ fn find_best(best: Str) {
   _ = take child
 }
 
+fn hurry_a_day() {
+  child = start(80, 24)
+  terminal = Exec.stream(child, :input) else panic("it has no terminal")
+  var screen = tui.Pane.new(80, 24, 0)
+  wait_for(terminal, edit screen, "Enter knocks out the supports")
+  began = Clock.monotonic()
+  terminal.add("2\rf".bytes)
+  wait_for(terminal, edit screen, "HURRY x4")
+  wait_for(terminal, edit screen, "Sundown: 3")
+
+  // Sundown is 39 s away after 5.25 s, or later on a busy machine, where the game loses time.
+  taken = Clock.monotonic() - began
+  if not 5200ms <= taken < 20s { panic("21 hurried seconds took {taken}") }
+  _ = take child
+}
+
 fn main() {
   lose_a_game()
+  hurry_a_day()
   find_best(win_a_day())
 }
