@@ -78,6 +78,10 @@ fn after_tick(take current: Game) -> Game {
   current
 }
 
+spec fn after_ticks(current: Game, ticks: Int) -> Game {
+  if ticks <= 0 { current } else { after_tick(after_ticks(current, ticks - 1)) }
+}
+
 fn after_ending(take scores: Scores, earned: Bests) -> Scores {
   scores.note_ending(earned)
   scores
@@ -195,6 +199,9 @@ pub fn App.tick(edit self) {
 }
 
 pub fn App.toggle_hurry(edit self) {
+  claim if old @phase is not :playing { identical(self, old self) }
+  claim if old @phase is :playing { @phase is :playing and @is_hurrying != old @is_hurrying }
+
   if @phase is :playing { @is_hurrying = not @is_hurrying }
 }
 
@@ -204,8 +211,32 @@ pub fn App.is_fast(self) -> Bool { @is_hurrying and not @game.line.is_outside() 
 // What happens in 50 ms of real time. A fast beat stops at the tick that brings a warning or an
 // ending, so that those are seen from their start.
 pub fn App.beat(edit self) {
-  ticks = if @is_fast() { hurry_factor } else { 1 }
-  for _ in 0..ticks {
+  spec start = old @game.ticks
+
+  // Hurrying changes no result: the game goes through the same ticks as it would one at a time.
+  claim identical(@game, after_ticks(old @game, @game.ticks - start))
+  claim if old @phase is not :playing {
+    @game.ticks == start
+  } else if not old @is_hurrying or (old @game).line.is_outside() {
+    @game.ticks == start + 1
+  } else {
+    start < @game.ticks <= start + 4
+      and (@game.ticks == start + 4 or @game.line.is_outside() or @phase is :over)
+  }
+
+  claim @phase == old @phase or (old @phase is :playing and @phase is :over)
+  claim @waiting_since is none
+
+  if not @is_fast() {
+    @tick()
+    return
+  }
+
+  for taken in 0..hurry_factor {
+    invariant @is_fast() and @game.ticks == start + taken and @scores == old @scores
+    invariant identical(@game, after_ticks(old @game, taken))
+    invariant taken == 0 or @waiting_since is none
+
     @tick()
     if not @is_fast() { break }
   }
