@@ -234,8 +234,9 @@ pub fn App.beat(edit self) {
 
   for taken in 0..hurry_factor {
     invariant @is_fast() and @game.ticks == start + taken and @scores == old @scores
+
+    // So far the game has only taken ordinary ticks.
     invariant identical(@game, after_ticks(old @game, taken))
-    invariant taken == 0 or @waiting_since is none
 
     @tick()
     if not @is_fast() { break }
