@@ -58,3 +58,48 @@ I saw each of these. All but the last two follow from README.md or NOTES.md.
 - A hurried win, a hurried endless game, and two minutes of random keys and resizes.
 - Freezes with keys held down, stray escapes, a paste, Ctrl-S, and Ctrl-Z with `bg` and `fg` in a real
   shell. SIGTSTP and SIGSTOP. Windows from 0 by 0 to 1000 by 300, several values of TERM, and no terminal.
+
+## 2027-01-09, at fe1912e
+A second look at the same code, where the review above didn't look. I played the built program through
+a pseudo-terminal, in a real shell and in tmux. I found one small bug, and didn't retry the four above.
+
+### Bug
+1. **Damage that takes one best's line break also loses the next best, for good.** The game never
+   writes such a file itself, so it takes a bad disk, a hand edit or the joining of two files.
+   - Input: bests.jsonl holds `{"game":"endless","t{"game":"market","day":1,"tenths":400}` and a line
+     break. So the endless best is cut short, and day 1's is whole. Start the game, and win day 3.
+   - Right: day 1 shows 40.0 s, and keeps it. README.md says that a damaged best "costs no other", and
+     NOTES.md that the next save drops it "but keeps the others".
+   - Seen: the game says that it couldn't read the saved bests, and day 1 shows none. After the win, the
+     file holds day 3 alone. Changing just the line break between two whole bests to a NUL or a space
+     loses both.
+
+### Gaps for the owner to decide
+I saw each of these. Only the first follows from README.md or NOTES.md.
+- The half seconds that Enter lets run at a frozen screen add up. Press `2`, Enter and `z`, and freeze
+  just the output at 5 s. Then press Enter once a second, as one might at a stuck screen. After 20 s
+  the thawed screen has 0.8 s of warning left. After 25 s the arch has fallen unseen, and a further
+  Enter has cleared the ending away. A freeze in both directions costs none of the warning. Should
+  Enter go on working while the terminal hasn't answered since the last one?
+- The game needs UTF-8, and neither it nor README.md says so. In tmux with `LANG=C`, the picture is
+  all underscores. With fewer colors, the line and the stone are both `_`, so can't be told apart.
+- If the end of a paste is lost (`ESC[200~abc` with no `ESC[201~`), every key is dead until the next
+  paste, including `p`, `q`, Ctrl-C and Ctrl-Z. Play goes on meanwhile, and the arch falls. A paste
+  that only comes late or in pieces does no harm.
+- Holding `p` down at 30 keys a second stops the wagons and the warning, though the game is in play
+  for half of that time. In 8 s, the countdown stayed at 2.0 s. Rule 6 doesn't cover `p`.
+
+### Tried, with nothing wrong
+- Permissions, with root's power to ignore them dropped: a file that's unreadable, read-only or private,
+  and folders that can't be written, listed or entered. Also a hard link, a dangling link and a write
+  that fails partway. No saved best was lost, and the screen told of each failure.
+- Another process holding the file's lock at a win, a lock left behind, and `q`, Ctrl-C, Ctrl-Z or
+  SIGTERM during the wait. The best was saved whenever the lock came free in time.
+- Three hurried endless games, played by a bot to 128, 129 and 147 t, with wagons of up to 17 t. On
+  2,710 screens, the line, the warning, the bags and the score agreed with a separate model.
+- Links of 16 and 60 kB a second with small and large buffers, hurried or not, at two sizes. The warning
+  never showed for under three seconds. At 4 kB a second the game is too slow to play.
+- Four signals that end it, and closing the terminal. Ctrl-Z under a wrapper script or with no job
+  control, and then `kill`, `exit` or a resize. Starting with `&`, or with a pipe on either side.
+- Some thirty other key sequences, such as function keys, Alt, keypad arrows and bad UTF-8. Quick
+  resizes in tmux, a hurried day at 400 by 108, and four minutes at an ending, with steady memory.
