@@ -1,12 +1,5 @@
 # Notes
 
-## Open question
-Should a warning end hurrying, or only hold it? The ticket for `f` doesn't mention warnings. At four
-times the speed one would last 0.75 s, against rule 3, and giving it more of the wagons' time would
-change results, against rule 10. So the whole game runs at the ordinary speed while the line is
-outside. It speeds up again once the line is back inside, since the ticket has only `f`, a pause or an
-ending turn hurrying off.
-
 ## Rules that must always hold
 They hold in the endless game and on market days alike.
 
@@ -85,6 +78,7 @@ They hold in the endless game and on market days alike.
   Ctrl-Z, a window that's too small and the pause for the terminal, but not a shorter wait for it.
 - While hurrying is on and the line is inside, the wagons' clock takes four steps every 50 ms. They stop
   at the step that takes the line outside or ends the game, and the rest aren't made up.
+- A warning only holds hurrying up. It goes on by itself once the line is back inside.
 - "HURRY x4" stands in the river. While a warning holds hurrying up, the sign says that instead.
 - The limits on waiting for the terminal are in real time, so a hurried game can be two seconds of the
   wagons' clock ahead of the screen.
