@@ -17,8 +17,9 @@ data Packet { due: MonotonicTime, bytes: List<u8> }
 type Remote {
   program: HostProcess,
   screen: Text = "",
-  time_warned: Duration = 0s,  // how long the screen has shown a warning, outside a pause
-  latency: Duration,           // how long output takes to reach it
+  time_warned: Duration = 0s,   // how long the screen has shown a warning, outside a pause
+  latency: Duration,            // how long output takes to reach it
+  bytes_a_second: Int? = none,  // if the connection is narrow
   pane: tui.Pane,
   in_flight: Deque<Packet> = Deque(),
   sent: Size = 0,  // the bytes of output that have set out
@@ -55,13 +56,15 @@ fn Remote.freeze(edit self, time: Duration) {
 fn Remote.watch(edit self, time: Duration) {
   for _ in 0..time.ms() / step.ms() {
     output = @program.terminal_output()
-    if output.size > @sent {
+    var end = output.size
+    if @bytes_a_second is some(speed) { end = min(end, @sent + speed * step.ms() / 1000) }
+    if end > @sent {
       @in_flight.push_back(Packet {
         due: Clock.monotonic() + @latency,
-        bytes: output.bytes[@sent..],
+        bytes: output.bytes[@sent..end],
       })
 
-      @sent = output.size
+      @sent = end
     }
 
     while @in_flight.first() is some(packet) and packet.due <= Clock.monotonic() {
@@ -420,6 +423,30 @@ test "resizing a frozen window doesn't use up the warning" with scenarios {
 
     player.watch(100ms)
     expect player.screen.contains(stalled) and player.screen.contains("Collapse in 2.0 s")
+  })
+}
+
+// Drags the window's edge back and forth by a column, at about thirty resizes a second.
+fn Remote.drag(edit self, resizes: Int) {
+  for i in 0..resizes {
+    @program.resize(@pane.columns - (resizes - 1 - i) % 2, @pane.rows)
+    @watch(30ms)
+  }
+}
+
+test "warning case 1: resizing over a narrow connection doesn't use up the warning" with scenarios {
+  set_time_limit(120s)
+  scenarios.run(main.main, autostart: false, settings: ["TERM=xterm-256color"], () => {
+    (speed, resizes) = each((125_000, 30), (125_000, 45), (none, 45))
+    var player = Remote.new()
+    player.pane.resize(100, 30)
+    player.program.resize(100, 30)
+    player.bytes_a_second = speed
+    player.watch(500ms)
+    player.program.type_text("2\rz")
+    player.watch(5s)
+    player.drag(resizes)
+    player.check_collapse(20s, may_pause: speed is not none)
   })
 }
 
