@@ -450,6 +450,56 @@ test "warning case 1: resizing over a narrow connection doesn't use up the warni
   })
 }
 
+// What the player may do over and over, at about thirty times a second.
+type Flurry = resize | redraw | drop_and_lift
+data Burst { flurry: Flurry, times: Times, is_in_pause: Bool, rest: u8 }
+type Times = Int where 1 <= it <= 30
+type Bursts = List<Burst> where 1 <= it.size <= 4
+
+// In kilobytes a second. A whole screen of characters is about three kilobytes.
+type Speed = Int where 4 <= it <= 40
+
+// Too short to slow the game, in hundredths of a second.
+type FastLatency = Int where 0 <= it <= 45
+
+fn Remote.act(edit self, burst: Burst) {
+  if burst.is_in_pause { @program.type_text("p") }
+  for i in 0..burst.times {
+    match burst.flurry {
+      :resize => @program.resize(80, 24)
+      :redraw => @program.type_text("\x0c")
+      :drop_and_lift => @program.type_text(if i % 2 == 0 { "s" } else { "w" })
+    }
+
+    @watch(30ms)
+  }
+
+  // Play may always run half a second ahead of the screen.
+  if burst.is_in_pause {
+    @watch(500ms)
+    @program.type_text("p")
+  }
+
+  @watch(step * Int(burst.rest))
+}
+
+test "the whole warning is seen over a narrow connection, whatever is done before it or in it" (
+  speed: Speed,
+  latency: FastLatency,
+  start: u8,
+  bursts: Bursts,
+) with scenarios {
+  set_time_limit(120s)
+  scenarios.run(main.main, autostart: false, () => {
+    var player = Remote.new(step * latency)
+    player.program.type_text("2\rz")
+    player.watch(5s + step * Int(start))  // The warning comes at 6.6 s.
+    player.bytes_a_second = 1000 * speed
+    for burst in bursts { player.act(burst) }
+    player.check_collapse(10m, may_pause: true)
+  })
+}
+
 test "Enter before the pause neither puts it off nor lets the warning run" with scenarios {
   scenarios.run(main.main, autostart: false, () => {
     var player = Remote.new()
