@@ -43,8 +43,10 @@ They hold in the endless game and on market days alike.
   other comes back as it was.
 - If the computer stalls or the program is suspended, the game loses that time and doesn't catch up.
 - The game stands still while the terminal is over half a second behind, and a new warning waits
-  until the terminal has shown it. Keys never lengthen either wait.
-- A resize makes up for lost answers, but only once the terminal has confirmed the redrawn screen.
+  until the terminal has shown it. Keys never lengthen either wait. A screen that's redrawn for a
+  resize, or for Ctrl-L outside play, counts toward being behind.
+- Such a redraw makes up for lost answers, but only once the terminal has confirmed it. If that
+  confirmation is lost too, the game pauses.
 - When play has stood still for the terminal for two seconds in a row, the game pauses, and the bottom
   line says that the terminal stopped answering. After a shorter hitch, it goes on by itself.
 - Only Enter ends that pause. The answers that were missing then no longer hold up play, and later

@@ -2,6 +2,11 @@
 //
 // A frame that has been written may sit unseen in the buffers of a slow or frozen connection. So a
 // question follows each one, which the terminal answers once it has had all that came before.
+//
+// The answers are all alike, so they can only be counted, and a lost one looks just like a late
+// one. A roll call makes up for lost answers without guessing which they are. It asks one more
+// question than there are answers missing, so the count can only get that far if the terminal has
+// reached it.
 import screen_io { ScreenIo }
 import tasks
 
@@ -15,8 +20,10 @@ const time_to_settle = 1s
 pub shared port Link = Receipts {
   note_tick,
   note_warning,
-  note_resize,
+  note_redraw,
   ask,
+  roll_call_chances,
+  call_roll,
   note_written,
   hear,
   lag,
@@ -29,47 +36,69 @@ pub shared port Link = Receipts {
 
 // What a frame is the first to show. The game waits only for these, and not for a frame that just
 // follows a key, or else pressing keys would keep it waiting.
-data News { has_tick: Bool = false, has_warning: Bool = false }
+data News { has_tick: Bool = false, has_warning: Bool = false, is_redraw: Bool = false }
 
-data Question { asked: MonotonicTime, news: News }
+// Questions are numbered from 1.
+data Question { number: Size, asked: MonotonicTime, news: News }
 
 pub type Receipts {
-  unanswered: Deque<Question> = Deque(),  // oldest first
-  news: News = News {},                   // for the next frame
-  writing_since: MonotonicTime? = none,   // while the terminal hasn't taken the last frame
-  written_off: Size = 0,                  // answers that may still come, but aren't waited for
-  is_resized: Bool = false,               // since the last frame
+  asked: Size = 0,
+  confirmed: Size = 0,  // the terminal has had this question, and all that came before
+  missing: Size = 0,  // answers that may still come, whether or not they're waited for
+  latest: Size = 0,  // the first question of the last frame or roll call
+  roll_call: Size = 0,  // the first question of the last roll call
+  may_have_lost: Bool = false,  // until the terminal has confirmed everything
+  awaited: Deque<Question> = Deque(),  // for unconfirmed frames with news, oldest first
+  news: News = News {},  // for the next frame
+  writing_since: MonotonicTime? = none,  // while the terminal hasn't taken the last frame
+  chances: tasks.Notify,
   has_answered: Bool = false,
   matched: Size = 0,  // how many bytes of an answer the input ends with
 } where matched < answer.size
 
-pub fn Receipts.new() -> Receipts { Receipts {} }
+pub fn Receipts.new() -> Receipts { Receipts { chances: tasks.Notify.new() } }
 
 pub fn Receipts.note_tick(edit self) { @news.has_tick = true }
 
 pub fn Receipts.note_warning(edit self) { @news.has_warning = true }
 
-pub fn Receipts.note_resize(edit self) { @is_resized = true }
+// A whole screen can take long to arrive, and may be drawn because output or answers were lost.
+pub fn Receipts.note_redraw(edit self) { (@news.is_redraw, @may_have_lost) = (true, true) }
 
 // Returns what to write after a frame. A terminal that hasn't answered yet is only asked once.
 pub fn Receipts.ask(edit self, now: MonotonicTime) -> Text {
-  var sent = Question { asked: now, news: replace(edit @news, News {}) }
-
-  // The missing answers may be lost, or the terminal may be frozen. This one settles which, so it
-  // stands in for them all.
-  if replace(edit @is_resized, false) {
-    if @oldest_tick() is some(asked) { (sent.asked, sent.news.has_tick) = (asked, true) }
-    if @is_warning_unconfirmed() { sent.news.has_warning = true }
-    @write_off()
+  news = replace(edit @news, News {})
+  if not @has_answered and @confirmed < @asked { return "" }
+  if news != News {} {
+    @awaited.push_back(Question { number: @asked + 1, asked: now, news })
   }
 
-  if not @has_answered and not @unanswered.is_empty() { return "" }
-  @unanswered.push_back(sent)
   @writing_since = now
-  question
+  @questions(1)
 }
 
-pub fn Receipts.note_written(edit self) { @writing_since = none }
+// It's woken after a redraw, and at each beat that play stands still for the terminal.
+pub fn Receipts.roll_call_chances(self) -> tasks.Notify { @chances }
+
+// Returns what to write, which is nothing unless a roll call is due. Each can double the missing
+// answers, so the next waits until the terminal has reached it.
+pub fn Receipts.call_roll(edit self) -> Text {
+  if not @may_have_lost or @confirmed < @roll_call or @writing_since is not none { return "" }
+  @roll_call = @asked + 1
+  @questions(@roll_call - @confirmed)
+}
+
+fn Receipts.questions(edit self, count: Size) -> Text {
+  @latest = @asked + 1
+  @asked += count
+  @missing += count
+  question.repeat(count)
+}
+
+pub fn Receipts.note_written(edit self) {
+  @writing_since = none
+  if @awaited.last() is some(sent) and sent.news.is_redraw { @chances.wake_all() }
+}
 
 // Looks for answers in the input, where they may be split across reads, and mixed with keys.
 //
@@ -91,51 +120,55 @@ pub fn Receipts.hear(edit self, input: [u8]) -> List<u8> {
 
     passed_on.push(if byte == '0' and matched > 0 { '9' } else { byte })
     @matched = matched % answer.size
-    if matched == answer.size {
-      @has_answered = true
-      if @unanswered.pop_front() is none and @written_off > 0 { @written_off -= 1 }
-    }
+    if matched == answer.size { @note_answer() }
   }
 
   passed_on
 }
 
-// The age of the oldest tick that the terminal hasn't confirmed, or none if it's up to date. A
-// frame that it won't take counts too, since no tick can be drawn meanwhile. A terminal that has
-// never answered may not know how, so it's taken on trust.
-pub fn Receipts.lag(self, now: MonotonicTime) -> Duration? {
-  if not @has_answered { return none }
-  (@oldest_tick() else @writing_since).map(since => now - since)
+fn Receipts.note_answer(edit self) {
+  @has_answered = true
+  if @missing > 0 { @missing -= 1 }
+  @confirmed += 1
+
+  // Nothing has been drawn since. So the rest of a roll call's answers are right behind this one,
+  // or else they stand for the ones that were lost.
+  if @confirmed >= @latest { (@confirmed, @may_have_lost) = (@asked, false) }
+  while @awaited.first() is some(sent) and sent.number <= @confirmed { _ = @awaited.pop_front() }
 }
 
-fn Receipts.oldest_tick(self) -> MonotonicTime? {
-  for sent in @unanswered {
-    if sent.news.has_tick { return sent.asked }
+// The age of the oldest tick or redraw that the terminal hasn't confirmed, or none if it's up to
+// date. A frame that it won't take counts too, since no tick can be drawn meanwhile. A terminal
+// that has never answered may not know how, so it's taken on trust.
+pub fn Receipts.lag(self, now: MonotonicTime) -> Duration? {
+  if not @has_answered { return none }
+  for sent in @awaited {
+    if sent.news.has_tick or sent.news.is_redraw { return now - sent.asked }
   }
 
-  none
+  @writing_since.map(since => now - since)
 }
 
 pub fn Receipts.blocked_since(self) -> MonotonicTime? { @writing_since }
 
 pub fn Receipts.is_warning_unconfirmed(self) -> Bool {
-  @has_answered and @unanswered.any(sent => sent.news.has_warning)
+  @has_answered and @awaited.any(sent => sent.news.has_warning)
 }
 
 // Stops waiting for the missing answers. If they were only late, they confirm later frames instead,
 // whose own answers are then the ones to keep from the shell.
 pub fn Receipts.write_off(edit self) {
-  @written_off += @unanswered.size
-  @unanswered.clear()
+  @confirmed = @asked
+  @awaited.clear()
 }
 
-pub fn Receipts.is_settled(self) -> Bool { @unanswered.is_empty() and @written_off == 0 }
+pub fn Receipts.is_settled(self) -> Bool { @missing == 0 }
 
 // A warning that wasn't confirmed has to be, when it's drawn again.
 pub fn Receipts.forget(edit self) {
   if @is_warning_unconfirmed() { @note_warning() }
-  @unanswered.clear()
-  @written_off = 0
+  @write_off()
+  @missing = 0
 }
 
 // Passes everything on to the enclosing ScreenIo, and keeps `Link` up to date.
@@ -159,13 +192,21 @@ pub Watched is ScreenIo {
   // is detached. The return from either comes as a resize.
   fn wait_for_resize(self) -> ScreenIo.wait_for_resize {
     woken = ScreenIo.wait_for_resize()
-    if woken is :resized { Link.note_resize() }
+    if woken is :resized { Link.note_redraw() }
     woken
   }
 
   fn suspend(self) -> ScreenIo.suspend {
     settle()
     ScreenIo.suspend()
+  }
+}
+
+// Writes the roll calls until it's canceled. They can't go with frames, as none is drawn in a wait.
+pub fn call_rolls() {
+  while Link.roll_call_chances().wait() is :woke {
+    questions = Link.call_roll()
+    if not questions.is_empty() { _ = ScreenIo.draw(questions) }
   }
 }
 

@@ -36,12 +36,29 @@ test "a terminal that never answers is asked once, and isn't waited for" {
   expect receipts.lag(start + 1m) is none and not receipts.is_warning_unconfirmed()
 }
 
-test "a warning that wasn't confirmed before a resize or Ctrl-Z is confirmed by the redraw" {
+test "a warning that wasn't confirmed before a resize is confirmed by the roll call after the redraw" {
   start = Clock.monotonic()
   var receipts = three_behind(start)
   receipts.note_warning()
   _ = receipts.ask(start + 3s)
-  if each(true, false) { receipts.note_resize() } else { receipts.forget() }
+  receipts.note_redraw()
+  _ = receipts.ask(start + 4s)
+  receipts.note_written()
+  expect receipts.call_roll() == question.repeat(6) and receipts.call_roll() == ""
+
+  // These may be the late answers for the three ticks.
+  _ = receipts.hear(answer.repeat(3))
+  expect receipts.is_warning_unconfirmed()
+  _ = receipts.hear(answer.repeat(3))
+  expect not receipts.is_warning_unconfirmed() and receipts.lag(start + 5s) is none
+}
+
+test "a warning that wasn't confirmed before Ctrl-Z is confirmed by the redraw" {
+  start = Clock.monotonic()
+  var receipts = three_behind(start)
+  receipts.note_warning()
+  _ = receipts.ask(start + 3s)
+  receipts.forget()
   _ = receipts.ask(start + 4s)
   expect receipts.is_warning_unconfirmed()
   _ = receipts.hear("\x1b[0n")

@@ -4,6 +4,7 @@
 import cli
 import io
 import screen_io { ScreenIo }
+import tasks
 import terminal
 import extra/term_ui as ui
 import ./app { App }
@@ -24,11 +25,14 @@ fn run_view() -> ui.Ending {
   app.note_load(found.bests, found.is_whole)
   look: Look = if terminal.palette(:output) is :ansi256 | :true_color { :pixels } else { :glyphs }
   options = ui.Options { uses_mouse: false }
-  ending = with ScreenIo = link.Watched {} {
-    ui.run(edit app, options, (edit draft, edit provider) => with ui.View = edit provider {
-      view.show(edit draft, look)
-    })
-  }
+  ending = tasks.cancel_when(
+    () => with ScreenIo = link.Watched {} {
+      ui.run(edit app, options, (edit draft, edit provider) => with ui.View = edit provider {
+        view.show(edit draft, look)
+      })
+    },
+    () => link.call_rolls(),
+  )
 
   link.settle()
   ending

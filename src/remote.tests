@@ -11,6 +11,7 @@ const question = "\x1b[5n"
 const answer = "\x1b[0n"
 const stalled = "PAUSED: the terminal stopped answering    Enter to carry on    q quit"
 
+// One frame, so that the screen is never read with a line half written.
 data Packet { due: MonotonicTime, bytes: List<u8> }
 
 // The player's terminal.
@@ -20,6 +21,7 @@ type Remote {
   time_warned: Duration = 0s,   // how long the screen has shown a warning, outside a pause
   latency: Duration,            // how long output takes to reach it
   bytes_a_second: Int? = none,  // if the connection is narrow
+  busy_until: MonotonicTime,
   pane: tui.Pane,
   in_flight: Deque<Packet> = Deque(),
   sent: Size = 0,  // the bytes of output that have set out
@@ -35,6 +37,7 @@ fn Remote.new(latency: Duration = 0s) -> Remote {
   var remote = Remote {
     program: start_command("", has_terminal: true),
     latency,
+    busy_until: Clock.monotonic(),
     pane: tui.Pane.new(80, 24, 0),
   }
 
@@ -56,15 +59,13 @@ fn Remote.freeze(edit self, time: Duration) {
 fn Remote.watch(edit self, time: Duration) {
   for _ in 0..time.ms() / step.ms() {
     output = @program.terminal_output()
-    var end = output.size
-    if @bytes_a_second is some(speed) { end = min(end, @sent + speed * step.ms() / 1000) }
-    if end > @sent {
-      @in_flight.push_back(Packet {
-        due: Clock.monotonic() + @latency,
-        bytes: output.bytes[@sent..end],
-      })
-
-      @sent = end
+    while @sent < output.size {
+      rest = output.bytes[@sent..]
+      size = rest.find_bytes(question).map(at => at + question.size) else rest.size
+      @busy_until = max(@busy_until, Clock.monotonic())
+      if @bytes_a_second is some(speed) { @busy_until += 1s * size / speed }
+      @in_flight.push_back(Packet { due: @busy_until + @latency, bytes: rest[..size] })
+      @sent += size
     }
 
     while @in_flight.first() is some(packet) and packet.due <= Clock.monotonic() {
@@ -774,6 +775,7 @@ test "a disk that doesn't answer stops neither the start nor a win" with scenari
     var player = Remote {
       program: start_command("", has_terminal: true),
       latency: 0s,
+      busy_until: Clock.monotonic(),
       pane: tui.Pane.new(80, 24, 0),
     }
 

@@ -55,6 +55,9 @@ fn show_game(edit app: App, look: Look, zoom: Zoom) {
   ui.intercept_keys(event => {
     // The event loop goes on to suspend the program, since the key isn't taken.
     if event is :key(:char('z'), :ctrl) { app.pause() }
+
+    // It redraws for Ctrl-L. In play, the ticks that follow show how long that takes to arrive.
+    if event is :key(:char('l'), :ctrl) and app.phase is not :playing { Link.note_redraw() }
     event is :key(key, :plain) and handle_key(edit app, without_caps(key))
   })
 
@@ -71,6 +74,7 @@ fn beat(edit app: App) {
   if waits_for_terminal(app.game, now) {
     // The first beats are skipped while the terminal won't take a frame.
     app.wait(since: Link.blocked_since() else (now - game.tick_length), now)
+    Link.roll_call_chances().wake_all()
   } else {
     app.beat()
     Link.note_tick()
