@@ -33,12 +33,13 @@ type Remote {
 data Typing { keys: List<Text>, gap: Duration, due: MonotonicTime, pressed: Size = 0 }
 
 // Starts the program, and waits for its first screen.
-fn Remote.new(latency: Duration = 0s) -> Remote {
+fn Remote.new(latency: Duration = 0s, answers_to_lose: Size = 0) -> Remote {
   var remote = Remote {
     program: start_command("", has_terminal: true),
     latency,
     busy_until: Clock.monotonic(),
     pane: tui.Pane.new(80, 24, 0),
+    answers_to_lose,
   }
 
   remote.watch(1s + latency)
@@ -297,6 +298,33 @@ test "after a lost answer, the warning runs to its end with one Enter at most" w
     player.program.type_text("\r")
     player.watch(step * 2)
     player.check_collapse(3500ms)
+  })
+}
+
+test "warning case 2: a freeze pauses the game even if the first answers were lost" with scenarios {
+  scenarios.run(main.main, autostart: false, () => {
+    var player = Remote.new(answers_to_lose: each(1, 3))
+    player.program.type_text("2\rz")
+    player.watch(5s)
+    expect player.screen.contains("Sundown: 56 s")
+    player.freeze(6s)
+    player.watch(100ms)
+    expect player.screen.contains(stalled) and player.time_warned == 0s
+    player.program.type_text("\r")
+    player.watch(step * 2)
+    player.check_collapse(5s)
+  })
+}
+
+test "warning case 3: a terminal that never answers is taken on trust" with scenarios {
+  scenarios.run(main.main, autostart: false, () => {
+    var player = Remote.new(answers_to_lose: 1_000_000)
+    player.program.type_text("2\rz")
+    player.watch(6550ms)
+    expect player.time_warned == 0s
+    player.check_collapse(3150ms)
+    player.program.type_text("q")
+    expect player.program.wait_for_exit(1100ms) == 0
   })
 }
 
