@@ -316,6 +316,30 @@ test "warning case 2: a freeze pauses the game even if the first answers were lo
   })
 }
 
+type Losses = Int where 0 <= it <= 10
+
+test "the whole warning is seen through any freezes, whichever answers were lost before them" (
+  latency: FastLatency,
+  first: Losses,
+  later: (u8, Losses),
+  outages: Outages,
+) with scenarios {
+  set_time_limit(120s)
+  scenarios.run(main.main, autostart: false, () => {
+    var player = Remote.new(step * latency, answers_to_lose: first)
+    player.program.type_text("2\rz")
+    player.watch(step * Int(later.0))
+    player.answers_to_lose += later.1
+    player.watch(2500ms)
+    for outage in outages {
+      player.watch(step * Int(outage.after))
+      player.freeze(step * outage.length)
+    }
+
+    player.check_collapse(15s, may_pause: true)
+  })
+}
+
 test "warning case 3: a terminal that never answers is taken on trust" with scenarios {
   scenarios.run(main.main, autostart: false, () => {
     var player = Remote.new(answers_to_lose: 1_000_000)
