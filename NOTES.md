@@ -47,6 +47,8 @@ They hold in the endless game and on market days alike.
   resize, or for Ctrl-L outside play, counts toward being behind.
 - Such a redraw makes up for lost answers, but only once the terminal has confirmed it. If that
   confirmation is lost too, the game pauses.
+- A terminal is taken on trust until it gives an answer, whichever question that's for. The answers
+  that it lost before then bring no pause.
 - When play has stood still for the terminal for two seconds in a row, the game pauses, and the bottom
   line says that the terminal stopped answering. After a shorter hitch, it goes on by itself.
 - Only Enter ends that pause. The answers that were missing then no longer hold up play, and later

@@ -65,11 +65,10 @@ pub fn Receipts.note_warning(edit self) { @news.has_warning = true }
 // A whole screen can take long to arrive, and may be drawn because output or answers were lost.
 pub fn Receipts.note_redraw(edit self) { (@news.is_redraw, @may_have_lost) = (true, true) }
 
-// Returns what to write after a frame. A terminal that hasn't answered yet is only asked once.
+// Returns what to write after a frame.
 pub fn Receipts.ask(edit self, now: MonotonicTime) -> Text {
   news = replace(edit @news, News {})
-  if not @has_answered and @confirmed < @asked { return "" }
-  if news != News {} {
+  if @has_answered and news != News {} {
     @awaited.push_back(Question { number: @asked + 1, asked: now, news })
   }
 
@@ -127,7 +126,8 @@ pub fn Receipts.hear(edit self, input: [u8]) -> List<u8> {
 }
 
 fn Receipts.note_answer(edit self) {
-  @has_answered = true
+  // The first answer that comes needn't be to the first question.
+  if not @has_answered { (@has_answered, @may_have_lost) = (true, true) }
   if @missing > 0 { @missing -= 1 }
   @confirmed += 1
 
@@ -151,9 +151,7 @@ pub fn Receipts.lag(self, now: MonotonicTime) -> Duration? {
 
 pub fn Receipts.blocked_since(self) -> MonotonicTime? { @writing_since }
 
-pub fn Receipts.is_warning_unconfirmed(self) -> Bool {
-  @has_answered and @awaited.any(sent => sent.news.has_warning)
-}
+pub fn Receipts.is_warning_unconfirmed(self) -> Bool { @awaited.any(sent => sent.news.has_warning) }
 
 // Stops waiting for the missing answers. If they were only late, they confirm later frames instead,
 // whose own answers are then the ones to keep from the shell.

@@ -27,12 +27,12 @@ test "each answer confirms one frame, among any keys and however the input is sp
   expect receipts.lag(start + 3s) is none
 }
 
-test "a terminal that never answers is asked once, and isn't waited for" {
+test "a terminal that never answers is asked after each frame, and isn't waited for" {
   start = Clock.monotonic()
   var receipts = Receipts.new()
   receipts.note_tick()
   receipts.note_warning()
-  expect receipts.ask(start) != "" and receipts.ask(start + 1s) == ""
+  expect receipts.ask(start) == question and receipts.ask(start + 1s) == question
   expect receipts.lag(start + 1m) is none and not receipts.is_warning_unconfirmed()
 }
 
