@@ -565,8 +565,7 @@ test "Enter before the pause neither puts it off nor lets the warning run" with 
   })
 }
 
-test "Enter at a screen that's still frozen lets about half a second run, and it pauses again"
-    with scenarios {
+test "Enter at a screen that's still frozen lets no time run, and it pauses again" with scenarios {
   scenarios.run(main.main, autostart: false, () => {
     var player = Remote.new()
     player.program.type_text(overload)
@@ -574,7 +573,24 @@ test "Enter at a screen that's still frozen lets about half a second run, and it
     player.program.type_text("\r")
     player.freeze(5s)
     player.watch(100ms)
-    expect player.screen.contains(stalled) and player.screen.contains("Collapse in 2.4 s")
+    expect player.screen.contains(stalled) and player.screen.contains("Collapse in 3.0 s")
+  })
+}
+
+test "warning case 4: pressing Enter at a frozen screen doesn't bring the arch down"
+    with scenarios {
+  scenarios.run(main.main, autostart: false, () => {
+    var player = Remote.new()
+    player.program.type_text("2\rz")
+    player.watch(5s)
+    for _ in 0..30 {
+      player.freeze(1s)
+      player.program.type_text("\r")
+    }
+
+    player.watch(100ms)
+    expect player.screen.contains("Day 2  Sundown: 55 s") and player.time_warned == 0s
+    player.check_collapse(5s, may_pause: true)
   })
 }
 
