@@ -55,6 +55,10 @@ pub type Receipts {
   has_answered: Bool = false,
   matched: Size = 0,  // how many bytes of an answer the input ends with
 } where matched < answer.size
+  // Only an answer ends the wait for a frame, and no key or resize does.
+  claim every method except [hear, note_answer] {
+    @confirmed == old @confirmed and @awaited.size >= (old @awaited).size
+  }
 
 pub fn Receipts.new() -> Receipts { Receipts { chances: tasks.Notify.new() } }
 

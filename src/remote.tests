@@ -152,8 +152,8 @@ test "the whole warning is seen, however slow the connection is and whenever it 
   })
 }
 
-// What the player may try on a frozen screen. Enter has a test of its own.
-type Poke = resize | redraw | drop | pause
+// What the player may try on a frozen screen.
+type Poke = resize | redraw | drop | pause | enter | suspend
 type Pokes = List<(Poke, u8)> where 1 <= it.size <= 8
 
 test "a freeze costs at most half a second of the warning, whatever is done meanwhile" (
@@ -172,6 +172,12 @@ test "a freeze costs at most half a second of the warning, whatever is done mean
         :redraw => player.program.type_text("\x0c")
         :drop => player.program.type_text("s")
         :pause => player.program.type_text("p")
+        :enter => player.program.type_text("\r")
+        :suspend => {
+          player.program.type_text("\x1a")
+          player.freeze(1100ms)
+          player.program.signal(:cont)
+        }
       }
 
       player.freeze(step * Int(after))
@@ -453,6 +459,34 @@ test "whatever befalls the answers, play pauses after two seconds, and one Enter
   })
 }
 
+type Presses = Int where 0 <= it <= 12
+
+test "once the terminal answers again, one Enter carries on, however many came before" (
+  latency: Latency,
+  seen: u8,
+  presses: Presses,
+  are_answers_lost: Bool,
+) with scenarios {
+  set_time_limit(120s)
+  scenarios.run(main.main, autostart: false, () => {
+    var player = Remote.new(step * latency)
+    player.program.type_text(overload)
+    player.watch(step * Int(seen / 2))
+    if are_answers_lost { player.answers_to_lose = 1_000_000 }
+    for press in 0..presses + 3 {
+      if press < presses { player.program.type_text("\r") }
+      if are_answers_lost { player.watch(1500ms) } else { player.freeze(1500ms) }
+    }
+
+    player.watch(player.latency + step)
+    expect player.screen.contains(stalled)
+    player.answers_to_lose = 0
+    player.program.type_text("\r")
+    player.watch(player.latency + step * 2)
+    player.check_collapse(4s + player.latency * 8)
+  })
+}
+
 test "the game carries on after a resize if the terminal's answers were lost" with scenarios {
   scenarios.run(main.main, autostart: false, () => {
     var player = Remote.new()
@@ -504,7 +538,7 @@ test "warning case 1: resizing over a narrow connection doesn't use up the warni
 }
 
 // What the player may do over and over, at about thirty times a second.
-type Flurry = resize | redraw | drop_and_lift
+type Flurry = resize | redraw | drop_and_lift | enter
 data Burst { flurry: Flurry, times: Times, is_in_pause: Bool, rest: u8 }
 type Times = Int where 1 <= it <= 30
 type Bursts = List<Burst> where 1 <= it.size <= 4
@@ -515,6 +549,11 @@ type Speed = Int where 4 <= it <= 40
 // Too short to slow the game, in hundredths of a second.
 type FastLatency = Int where 0 <= it <= 45
 
+// Presses Enter, unless that could clear the ending away.
+fn Remote.carry_on(self) {
+  if not @program.terminal_output().contains("Collapse in 0.0") { @program.type_text("\r") }
+}
+
 fn Remote.act(edit self, burst: Burst) {
   if burst.is_in_pause { @program.type_text("p") }
   for i in 0..burst.times {
@@ -522,6 +561,7 @@ fn Remote.act(edit self, burst: Burst) {
       :resize => @program.resize(80, 24)
       :redraw => @program.type_text("\x0c")
       :drop_and_lift => @program.type_text(if i % 2 == 0 { "s" } else { "w" })
+      :enter => @carry_on()
     }
 
     @watch(30ms)
@@ -530,7 +570,7 @@ fn Remote.act(edit self, burst: Burst) {
   // Play may always run half a second ahead of the screen.
   if burst.is_in_pause {
     @watch(500ms)
-    @program.type_text("p")
+    @carry_on()
   }
 
   @watch(step * Int(burst.rest))
