@@ -51,8 +51,8 @@ They hold in the endless game and on market days alike.
   that it lost before then bring no pause.
 - When play has stood still for the terminal for two seconds in a row, the game pauses, and the bottom
   line says that the terminal stopped answering. After a shorter hitch, it goes on by itself.
-- Only Enter ends that pause. The answers that were missing then no longer hold up play, and later
-  freezes are noticed as before.
+- Only Enter ends that pause. No time runs until the terminal has caught up, and if it doesn't, the
+  game pauses again after two seconds. One Enter makes up for any lost answers, as does Ctrl-Z.
 - A round trip of over two seconds brings that pause again and again.
 - Quitting or suspending waits up to a second for the terminal to catch up, and drops any keys that
   are typed meanwhile. That includes answers that play has given up on, since they may only be late.

@@ -14,6 +14,9 @@ import tasks
 const question = "\x1b[5n"
 const answer = "\x1b[0n"
 
+// How far the game may run ahead of the terminal. It's enough for most connections' round trips.
+const max_lag = 500ms
+
 // How long to wait for the last answers before giving the terminal back.
 const time_to_settle = 1s
 
@@ -26,12 +29,12 @@ pub shared port Link = Receipts {
   call_roll,
   note_written,
   hear,
-  lag,
+  is_far_behind,
+  is_calling_roll,
   blocked_since,
   is_warning_unconfirmed,
-  write_off,
+  ask_again,
   is_settled,
-  forget,
 }
 
 // What a frame is the first to show. The game waits only for these, and not for a frame that just
@@ -43,13 +46,14 @@ data Question { number: Size, asked: MonotonicTime, news: News }
 
 pub type Receipts {
   asked: Size = 0,
-  confirmed: Size = 0,  // the terminal has had this question, and all that came before
-  missing: Size = 0,  // answers that may still come, whether or not they're waited for
-  latest: Size = 0,  // the first question of the last frame or roll call
-  roll_call: Size = 0,  // the first question of the last roll call
+  confirmed: Size = 0,          // the terminal has had this question, and all that came before
+  missing: Size = 0,            // answers that may still come, whether or not they're waited for
+  latest: Size = 0,             // the first question of the last frame or roll call
+  roll_call: Size = 0,          // the first question of the last roll call
   may_have_lost: Bool = false,  // until the terminal has confirmed everything
-  awaited: Deque<Question> = Deque(),  // for unconfirmed frames with news, oldest first
-  news: News = News {},  // for the next frame
+  should_repeat: Bool = false,
+  awaited: Deque<Question> = Deque(),    // for unconfirmed frames with news, oldest first
+  news: News = News {},                  // for the next frame
   writing_since: MonotonicTime? = none,  // while the terminal hasn't taken the last frame
   chances: tasks.Notify,
   has_answered: Bool = false,
@@ -80,16 +84,24 @@ pub fn Receipts.ask(edit self, now: MonotonicTime) -> Text {
   @questions(1)
 }
 
-// It's woken after a redraw, and at each beat that play stands still for the terminal.
+// It's woken whenever play has to wait for the terminal.
 pub fn Receipts.roll_call_chances(self) -> tasks.Notify { @chances }
 
-// Returns what to write, which is nothing unless a roll call is due. Each can double the missing
-// answers, so the next waits until the terminal has reached it.
+// Any of the missing answers may be lost, even those to a roll call.
+pub fn Receipts.ask_again(edit self) { (@may_have_lost, @should_repeat) = (true, true) }
+
+// Returns what to write, which is nothing unless a roll call is due. A new one can double the
+// missing answers, so until the terminal has reached the last, that's at most repeated.
 pub fn Receipts.call_roll(edit self) -> Text {
-  if not @may_have_lost or @confirmed < @roll_call or @writing_since is not none { return "" }
-  @roll_call = @asked + 1
+  if not @may_have_lost or @writing_since is not none { return "" }
+  should_repeat = replace(edit @should_repeat, false)
+  if @is_calling_roll() and not should_repeat { return "" }
+  if not @is_calling_roll() { @roll_call = @asked + 1 }
   @questions(@roll_call - @confirmed)
 }
+
+// Play has to wait for a roll call, since ticks that were drawn behind it would need another.
+pub fn Receipts.is_calling_roll(self) -> Bool { @confirmed < @roll_call }
 
 fn Receipts.questions(edit self, count: Size) -> Text {
   @latest = @asked + 1
@@ -98,10 +110,7 @@ fn Receipts.questions(edit self, count: Size) -> Text {
   question.repeat(count)
 }
 
-pub fn Receipts.note_written(edit self) {
-  @writing_since = none
-  if @awaited.last() is some(sent) and sent.news.is_redraw { @chances.wake_all() }
-}
+pub fn Receipts.note_written(edit self) { @writing_since = none }
 
 // Looks for answers in the input, where they may be split across reads, and mixed with keys.
 //
@@ -144,7 +153,7 @@ fn Receipts.note_answer(edit self) {
 // The age of the oldest tick or redraw that the terminal hasn't confirmed, or none if it's up to
 // date. A frame that it won't take counts too, since no tick can be drawn meanwhile. A terminal
 // that has never answered may not know how, so it's taken on trust.
-pub fn Receipts.lag(self, now: MonotonicTime) -> Duration? {
+fn Receipts.lag(self, now: MonotonicTime) -> Duration? {
   if not @has_answered { return none }
   for sent in @awaited {
     if sent.news.has_tick or sent.news.is_redraw { return now - sent.asked }
@@ -153,25 +162,15 @@ pub fn Receipts.lag(self, now: MonotonicTime) -> Duration? {
   @writing_since.map(since => now - since)
 }
 
+pub fn Receipts.is_far_behind(self, now: MonotonicTime) -> Bool {
+  @lag(now) is some(lag) and lag > max_lag
+}
+
 pub fn Receipts.blocked_since(self) -> MonotonicTime? { @writing_since }
 
 pub fn Receipts.is_warning_unconfirmed(self) -> Bool { @awaited.any(sent => sent.news.has_warning) }
 
-// Stops waiting for the missing answers. If they were only late, they confirm later frames instead,
-// whose own answers are then the ones to keep from the shell.
-pub fn Receipts.write_off(edit self) {
-  @confirmed = @asked
-  @awaited.clear()
-}
-
 pub fn Receipts.is_settled(self) -> Bool { @missing == 0 }
-
-// A warning that wasn't confirmed has to be, when it's drawn again.
-pub fn Receipts.forget(edit self) {
-  if @is_warning_unconfirmed() { @note_warning() }
-  @write_off()
-  @missing = 0
-}
 
 // Passes everything on to the enclosing ScreenIo, and keeps `Link` up to date.
 pub data Watched {}
@@ -182,6 +181,7 @@ pub Watched is ScreenIo {
   fn draw(self, text: Str) -> ScreenIo.draw {
     drawn = ScreenIo.draw(text + Link.ask(Clock.monotonic()))
     Link.note_written()
+    if Link.is_far_behind(Clock.monotonic()) { Link.roll_call_chances().wake_all() }
     drawn
   }
 
@@ -200,6 +200,7 @@ pub Watched is ScreenIo {
 
   fn suspend(self) -> ScreenIo.suspend {
     settle()
+    Link.ask_again()
     ScreenIo.suspend()
   }
 }
@@ -222,6 +223,4 @@ pub fn settle() {
       }
     }
   }))
-
-  Link.forget()
 }

@@ -36,12 +36,12 @@ test "a terminal that never answers is asked after each frame, and isn't waited 
   expect receipts.lag(start + 1m) is none and not receipts.is_warning_unconfirmed()
 }
 
-test "a warning that wasn't confirmed before a resize is confirmed by the roll call after the redraw" {
+test "a warning that wasn't confirmed before a resize or Ctrl-Z is confirmed by a roll call" {
   start = Clock.monotonic()
   var receipts = three_behind(start)
   receipts.note_warning()
   _ = receipts.ask(start + 3s)
-  receipts.note_redraw()
+  if each(true, false) { receipts.note_redraw() } else { receipts.ask_again() }
   _ = receipts.ask(start + 4s)
   receipts.note_written()
   expect receipts.call_roll() == question.repeat(6) and receipts.call_roll() == ""
@@ -53,14 +53,12 @@ test "a warning that wasn't confirmed before a resize is confirmed by the roll c
   expect not receipts.is_warning_unconfirmed() and receipts.lag(start + 5s) is none
 }
 
-test "a warning that wasn't confirmed before Ctrl-Z is confirmed by the redraw" {
+test "pressing Enter at a frozen screen repeats the same roll call, and confirms nothing" {
   start = Clock.monotonic()
   var receipts = three_behind(start)
-  receipts.note_warning()
-  _ = receipts.ask(start + 3s)
-  receipts.forget()
-  _ = receipts.ask(start + 4s)
-  expect receipts.is_warning_unconfirmed()
-  _ = receipts.hear("\x1b[0n")
-  expect not receipts.is_warning_unconfirmed()
+  for _ in 0..100 {
+    receipts.ask_again()
+    expect receipts.call_roll() == question.repeat(4) and receipts.call_roll() == ""
+    expect receipts.lag(start + 3s) == 3s
+  }
 }

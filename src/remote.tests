@@ -177,6 +177,7 @@ test "a freeze costs at most half a second of the warning, whatever is done mean
           player.program.type_text("\x1a")
           player.freeze(1100ms)
           player.program.signal(:cont)
+          player.freeze(100ms)  // It takes a moment to redraw.
         }
       }
 
@@ -358,6 +359,32 @@ test "warning case 3: a terminal that never answers is taken on trust" with scen
   })
 }
 
+test "one Enter mends a lost answer, even if it's pressed before the pause is on the screen"
+    with scenarios {
+  scenarios.run(main.main, autostart: false, () => {
+    var player = Remote.new(1740ms)
+    player.program.type_text(overload)
+    player.answers_to_lose = 1
+    player.watch(2710ms)
+    player.program.type_text("\r")
+    player.watch(player.latency + step * 2)
+    player.check_collapse(20s)
+  })
+}
+
+test "a roll call that wasn't needed doesn't go on slowing the game" with scenarios {
+  scenarios.run(main.main, autostart: false, () => {
+    var player = Remote.new(1500ms)
+    player.program.type_text(overload)
+    player.watch(step)
+    player.freeze(600ms)
+    player.watch(1460ms)
+    player.program.type_text("\r")
+    player.watch(player.latency + step * 2)
+    player.check_collapse(4s + player.latency * 7)
+  })
+}
+
 test "a long freeze pauses the game until Enter, and so does the next" with scenarios {
   scenarios.run(main.main, autostart: false, () => {
     var player = Remote.new()
@@ -401,7 +428,7 @@ fn Onlooker.check(edit self, program: HostProcess) {
   still = Clock.monotonic() - @changed
   if @screen.contains("p pause") { expect still <= 2s + 150ms + step }
   output = program.terminal_output()
-  if output.size == @seen { return }
+  if output[@seen..].replace(question, "").is_empty() { return }  // A roll call draws nothing.
 
   _ = @pane.push(output.bytes[@seen..])
   @seen = output.size

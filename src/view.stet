@@ -14,9 +14,6 @@ import ./signs { put_centered }
 // The score and the message go above the picture, and the keys below it.
 const text_rows = 3
 
-// How far the game may run ahead of the terminal. It's enough for most connections' round trips.
-const max_lag = 500ms
-
 table move_for(key: tui.Key) -> Move? {
   :left or :char('a') or :char('h')  => :left
   :right or :char('d') or :char('l') => :right
@@ -83,8 +80,8 @@ fn beat(edit app: App) {
 
 // The game stands still while the terminal is far behind, and until it has shown a new warning.
 fn waits_for_terminal(current: Game, now: MonotonicTime) -> Bool {
-  is_far_behind = Link.lag(now) is some(lag) and lag > max_lag
-  is_far_behind or (current.ticks_outside == 1 and Link.is_warning_unconfirmed())
+  is_warning_unseen = current.ticks_outside == 1 and Link.is_warning_unconfirmed()
+  Link.is_far_behind(now) or is_warning_unseen or Link.is_calling_roll()
 }
 
 fn ask_for_room(edit app: App) {
@@ -107,7 +104,7 @@ fn handle_key(edit app: App, key: tui.Key) -> Bool {
   match key {
     :char('q') => ui.quit()
     :enter => {
-      if app.phase is :stalled { Link.write_off() }
+      if app.phase is :stalled { Link.ask_again() }
       app.proceed()
     }
     :char('p') => if app.phase is :paused { app.proceed() } else { app.pause() }
