@@ -838,6 +838,45 @@ test "the 0 in a terminal's answer isn't taken for a key" with scenarios {
   })
 }
 
+// Types the pieces with this long between them. The terminal goes on answering meanwhile.
+fn Remote.type_slowly(edit self, pieces: [Str], gap: Duration) {
+  for i, piece in pieces {
+    if i > 0 { @watch(gap) }
+    @program.type_text(piece)
+  }
+
+  @watch(100ms)
+}
+
+// Which of the eleven stops the cart is at, from 0. Its wheels are the only small o over the road.
+fn Remote.cart_stop(self) -> Int {
+  wheels = @screen.lines()[2..8].filter_map(row => row.char_list().find('o'))
+  (wheels[0] - 7) / 6
+}
+
+test "keys case 5: an arrow that comes in two pieces makes its own move" with scenarios {
+  scenarios.run(main.main, autostart: false, () => {
+    (letter, stop, bags) = each(("D", 4, 1), ("A", 5, 2))
+    (start, rest) = each(("\x1b", "["), ("\x1b[", ""), ("\x1bO", ""))
+    var player = Remote.new()
+    player.program.type_text("1\rs")
+    player.type_slowly([start, rest + letter], each(200ms, 2s))
+    expect player.cart_stop() == stop and player.screen.contains("Cart: {bags}/3")
+  })
+}
+
+test "keys case 6: a capital is still a letter, even after a lone Esc" with scenarios {
+  scenarios.run(main.main, autostart: false, () => {
+    var player = Remote.new()
+    player.type_slowly(["1\r", "D"], 100ms)
+    expect player.cart_stop() == 6
+    player.type_slowly(["\x1b", "D"], 1s)
+    expect player.cart_stop() == 7
+    player.type_slowly(["\x1b[D"], 0s)
+    expect player.cart_stop() == 6
+  })
+}
+
 const home = "HOME=/home/player"
 
 // Plays case 4, or case 5 if it's to take a second longer. Keys come just after their tick.
