@@ -865,6 +865,52 @@ test "keys case 5: an arrow that comes in two pieces makes its own move" with sc
   })
 }
 
+// What each arrow leaves, from the middle stop with one bag in the cart and one beside it.
+table Arrow | letter: Str | stop: Int | bags: Int {
+  up        | "A"         | 5         | 2
+  down      | "B"         | 5         | 0
+  right     | "C"         | 6         | 1
+  left      | "D"         | 4         | 1
+}
+
+// The ways in which terminals begin an arrow. With Shift or Ctrl, it does nothing.
+table Spelling  | start: Str | is_plain: Bool {
+  usual         | "\x1b["    | true
+  application   | "\x1bO"    | true
+  shifted       | "\x1b[1;2" | false
+  with_ctrl     | "\x1b[1;5" | false
+  old_with_ctrl | "\x1bO5"   | false
+}
+
+table Gap      | time: Duration {
+  at_once      | 0s
+  short        | 30ms
+  near_timeout | 50ms
+  long         | 200ms
+  very_long    | 1200ms
+}
+
+test "an arrow makes its own move and no other, however its bytes are spread out" (
+  arrow: Arrow,
+  spelling: Spelling,
+  gaps: [Gap; 6],
+  follows_escape: Bool,
+) with scenarios {
+  set_time_limit(120s)
+  scenarios.run(main.main, autostart: false, () => {
+    var player = Remote.new()
+    player.program.type_text(if follows_escape { "1\rs\x1b" } else { "1\rs" })
+    for i, byte in (spelling.start + arrow.letter).bytes {
+      player.watch(gaps[i].time)
+      player.program.type_bytes([byte])
+    }
+
+    player.watch(1200ms)
+    (stop, bags) = if spelling.is_plain { (arrow.stop, arrow.bags) } else { (5, 1) }
+    expect player.cart_stop() == stop and player.screen.contains("Cart: {bags}/3")
+  })
+}
+
 test "keys case 6: a capital is still a letter, even after a lone Esc" with scenarios {
   scenarios.run(main.main, autostart: false, () => {
     var player = Remote.new()
