@@ -32,6 +32,8 @@ They hold in the endless game and on market days alike.
 - A move that can't be made, such as a drop from an empty cart, does nothing.
 - A capital letter does what its small letter does, everywhere, including `Q` in a window that's too
   small.
+- `A`, `B`, `C` or `D` directly after `ESC [` or `ESC O` is an arrow and never a letter, however late
+  the pieces come. Digits directly after those count as part of the sequence, as in Ctrl and an arrow.
 - In the endless game, wagons come from either bank at random. They get heavier without limit and
   closer together, but every fourth is light and quick.
 - Each rolling wagon's weight shows at the top before it arrives. As two pass, their weights stand

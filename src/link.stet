@@ -9,10 +9,10 @@
 // reached it.
 import screen_io { ScreenIo }
 import tasks
+import ./input { Sorter }
 
-// A device status report, and the answer that all's well.
+// Asks for a device status report.
 const question = "\x1b[5n"
-const answer = "\x1b[0n"
 
 // How far the game may run ahead of the terminal. It's enough for most connections' round trips.
 const max_lag = 500ms
@@ -57,8 +57,8 @@ pub type Receipts {
   writing_since: MonotonicTime? = none,  // while the terminal hasn't taken the last frame
   chances: tasks.Notify,
   has_answered: Bool = false,
-  matched: Size = 0,  // how many bytes of an answer the input ends with
-} where matched < answer.size
+  sorter: Sorter = Sorter.new(),
+}
   // Only an answer ends the wait for a frame, and no key or resize does.
   claim every method except [hear, note_answer] {
     @confirmed == old @confirmed and @awaited.size >= (old @awaited).size
@@ -112,30 +112,14 @@ fn Receipts.questions(edit self, count: Size) -> Text {
 
 pub fn Receipts.note_written(edit self) { @writing_since = none }
 
-// Looks for answers in the input, where they may be split across reads, and mixed with keys.
-//
-// Returns the input to pass on. An answer whose end comes late is taken for keys, and its 0 would
-// abandon a paused game, so that becomes a 9, which does nothing.
-pub fn Receipts.hear(edit self, input: [u8]) -> List<u8> {
+// Counts the answers in the input, and returns the keys to pass on.
+pub fn Receipts.hear(edit self, bytes: [u8], now: MonotonicTime) -> List<u8> {
   // A tick that changed nothing got no frame, and a key's frame mustn't stand in for it.
   @news.has_tick = false
 
-  var passed_on = List<u8>()
-  for byte in input {
-    matched = if byte == answer[@matched] {
-      @matched + 1
-    } else if byte == answer[0] {
-      1
-    } else {
-      0
-    }
-
-    passed_on.push(if byte == '0' and matched > 0 { '9' } else { byte })
-    @matched = matched % answer.size
-    if matched == answer.size { @note_answer() }
-  }
-
-  passed_on
+  sorted = @sorter.sort(bytes, now)
+  for _ in 0..sorted.answers { @note_answer() }
+  sorted.keys
 }
 
 fn Receipts.note_answer(edit self) {
@@ -186,8 +170,12 @@ pub Watched is ScreenIo {
   }
 
   fn read(self, max_bytes: Size) -> ScreenIo.read {
-    input = ScreenIo.read(max_bytes)
-    if input is :bytes(bytes) { :bytes(Link.hear(bytes)) } else { input }
+    loop {
+      received = ScreenIo.read(max_bytes)
+      :bytes(bytes) = received else return received
+      keys = Link.hear(bytes, Clock.monotonic())
+      if not keys.is_empty() { return :bytes(keys) }
+    }
   }
 
   // Answers are lost while the program is stopped, since the shell reads them, or while a session
@@ -218,7 +206,7 @@ pub fn settle() {
   as_cleanup(() => tasks.limit_waits(time_to_settle, () => {
     while not Link.is_settled() {
       match ScreenIo.read(1) {
-        :bytes(bytes) => _ = Link.hear(bytes)
+        :bytes(bytes) => _ = Link.hear(bytes, Clock.monotonic())
         :closed | :timed_out | :canceled | :malformed => break
       }
     }

@@ -1,8 +1,10 @@
+import ./input { answer }
+
 // A terminal that has answered once, and has since been sent three ticks, a second apart.
 fn three_behind(start: MonotonicTime) -> Receipts {
   var receipts = Receipts.new()
   _ = receipts.ask(start)
-  _ = receipts.hear("\x1b[0n")
+  _ = receipts.hear("\x1b[0n", start)
   for i in 0..3 {
     receipts.note_tick()
     expect receipts.ask(start + 1s * i) == "\x1b[5n"
@@ -16,12 +18,12 @@ test "each answer confirms one frame, among any keys and however the input is sp
   start = Clock.monotonic()
   var receipts = three_behind(start)
   keys = each("", "a", "n", "\x1b", "\x1b[", "\x1b[D")
-  input = keys + "\x1b[0n" + keys
-  split = each(0..=input.size)
+  typed = keys + "\x1b[0n" + keys
+  split = each(0..=typed.size)
   for expected in [3s, 2s, 1s] {
     expect receipts.lag(start + 3s) == expected
-    _ = receipts.hear(input[..split])
-    _ = receipts.hear(input[split..])
+    _ = receipts.hear(typed[..split], start)
+    _ = receipts.hear(typed[split..], start)
   }
 
   expect receipts.lag(start + 3s) is none
@@ -47,9 +49,9 @@ test "a warning that wasn't confirmed before a resize or Ctrl-Z is confirmed by 
   expect receipts.call_roll() == question.repeat(6) and receipts.call_roll() == ""
 
   // These may be the late answers for the three ticks.
-  _ = receipts.hear(answer.repeat(3))
+  _ = receipts.hear(answer.repeat(3), start)
   expect receipts.is_warning_unconfirmed()
-  _ = receipts.hear(answer.repeat(3))
+  _ = receipts.hear(answer.repeat(3), start)
   expect not receipts.is_warning_unconfirmed() and receipts.lag(start + 5s) is none
 }
 
