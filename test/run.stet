@@ -1,7 +1,7 @@
 // Types into the built program, PROGRAM, on a terminal of its own, and checks what it draws.
 //
-// It plays one short game and one market day in real time, and hurries another. Whole screens are
-// tested in src/view.tests.
+// It plays one short game and one market day in real time, hurries another, and times the warning
+// in a huge window. Whole screens are tested in src/view.tests.
 import exec
 import net
 import settings
@@ -21,14 +21,14 @@ fn wait_for(terminal: net.Conn, edit screen: tui.Pane, text: Str, times: Int = 1
 }
 
 // The program's home is the empty folder that this script starts in.
-fn start(columns: Int, rows: Int) -> exec.Child {
+fn start(columns: Int, rows: Int, kind: Setting = "xterm") -> exec.Child {
   program = settings.program("PROGRAM") else panic("PROGRAM isn't set")
   options = exec.Start {
     input: :terminal,
     output: :terminal,
     rows,
     columns,
-    settings: [exec.EnvVar { name: "HOME", value: "." }],
+    settings: [exec.EnvVar { name: "HOME", value: "." }, exec.EnvVar { name: "TERM", value: kind }],
     input_permit: exec.any_input(),
   }
 
@@ -118,7 +118,49 @@ fn hurry_a_day() {
   _ = take child
 }
 
+// Overloads the arch in a window of 1000 by 300, presses these keys in turn at 30 a second, and
+// returns how long it stands. An emulator of that size would be too slow, so this answers by
+// itself.
+fn time_to_fall(keys: [Str]) -> Duration {
+  child = start(1000, 300, "xterm-256color")
+  terminal = Exec.stream(child, :input) else panic("it has no terminal")
+  var output = List<u8>(), began: MonotonicTime? = none, pressed = 0
+  deadline = Clock.monotonic() + 60s
+  while not output.contains("fallen") {
+    if Clock.monotonic() > deadline { panic("the arch didn't fall") }
+    output = copy output.last_items(5)  // A word may be split between reads.
+    output.extend(tasks.limit_waits(5ms, () => terminal.next()) catch _ { none } else [])
+    while output.find_bytes("\x1b[5n") is some(at) {
+      output[at] = ' '
+      terminal.add("\x1b[0n".bytes)
+      if began is none {
+        terminal.add("\raaaaawdd".bytes)
+        began = Clock.monotonic()
+      }
+    }
+
+    while not keys.is_empty()
+        and began is some(time)
+        and time + 1s * pressed / 30 < Clock.monotonic() {
+      terminal.add(keys[pressed % keys.size].bytes)
+      pressed += 1
+    }
+  }
+
+  _ = take child
+  Clock.monotonic() - (began else panic("it never asked"))
+}
+
+fn fidget_in_a_huge_window() {
+  left_alone = time_to_fall([])
+  taken = time_to_fall(["s", "w"])
+  if (taken - left_alone).abs() > 500ms {
+    panic("keys made the warning {taken}, from {left_alone}")
+  }
+}
+
 fn main() {
+  fidget_in_a_huge_window()
   lose_a_game()
   hurry_a_day()
   find_best(win_a_day())
