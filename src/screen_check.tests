@@ -88,7 +88,7 @@ fn check_column(column: [Patch], x: Int, height_mm: Int) {
 // Checks that the stone is whole, and that every column shows the line at its height: cyan or
 // yellow on the stone where it's inside, and red off the stone where it's outside.
 pub fn line_is_honest(frame: Frame, look: Look, line: Line) {
-  zoom = min(frame.columns / 80, (frame.rows - 3) / 21)
+  zoom = min(4, min(frame.columns / 80, (frame.rows - 3) / 21))
   first_column = (frame.columns - 80 * zoom) / 2
   first_row = (frame.rows - 3 - 21 * zoom) / 2 + 2
   screen = cells(frame)

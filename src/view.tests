@@ -243,6 +243,16 @@ test "the screen shows the line in the stone of a new arch" {
   rig.check_line(each(windows), each(Look.all))
 }
 
+// Painting time grows with the picture, and the clock has to wait for it.
+test "in any larger window, the picture is as large as at 320 by 90, and in the middle" (
+  more_columns: u8,
+  more_rows: u8,
+) {
+  set_time_limit(120s)
+  var rig = Rig.new()
+  rig.check_line((320 + Int(more_columns), 90 + Int(more_rows) / 4), :glyphs)
+}
+
 test "the screen shows the line above and below the stone, whether or not it's flashing" {
   var rig = Rig.new()
 
