@@ -58,7 +58,7 @@ They hold in the endless game and on market days alike.
 - A round trip of over two seconds brings that pause again and again.
 - Quitting or suspending waits up to a second for the terminal to catch up, and drops any keys that
   are typed meanwhile. That includes answers that play has given up on, since they may only be late.
-- In a window with room for it, the picture is drawn two or more times as large.
+- In a window with room for it, the picture is drawn two, three or four times as large.
 - With fewer than 256 colors, or with NO_COLOR, it's drawn in characters, and the line is `X` where
   it's outside.
 

@@ -47,7 +47,9 @@ pub fn Ink.is_line(self) -> Bool { self is :line | :tight_line | :loose_line | :
 // Whether the terminal has 256 colors.
 pub type Look = pixels | glyphs
 
-pub type Zoom = Int where it >= 1
+// Each key repaints the picture, so a larger one would let keys hold up the clock.
+pub const max_zoom = 4
+pub type Zoom = Int where 1 <= it <= max_zoom
 
 type Label { x: Int, level: Int, text: Text }
 

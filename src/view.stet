@@ -37,9 +37,9 @@ table key_help(phase: Phase, next_day: Day?) -> Text {
 // that's safe to repeat.
 pub fn show(edit app: App, look: Look) {
   ui.with_size((columns, rows) => {
-    // It's none if the picture doesn't fit.
-    fitting_zoom = Zoom.of(min(columns / picture.width, (rows - text_rows) / picture.rows))
-    if fitting_zoom is some(zoom) {
+    // It's 0 if the picture doesn't fit.
+    fitting_zoom = min(columns / picture.width, (rows - text_rows) / picture.rows)
+    if Zoom.of(min(fitting_zoom, picture.max_zoom)) is some(zoom) {
       show_game(edit app, look, zoom)
     } else {
       ask_for_room(edit app)
@@ -63,7 +63,12 @@ fn show_game(edit app: App, look: Look, zoom: Zoom) {
 
   // This comes before the frame, so a best that the player has seen is already safe.
   if app.scores.saving is :due { app.note_save(bests_file.save(app.scores.bests)) }
-  ui.canvas((edit frame) => draw(edit frame, app, look, zoom))
+
+  // A canvas costs time for each of its cells, even blank ones, so it's no larger than the page.
+  (width, height) = (picture.width * zoom, picture.rows * zoom + text_rows)
+  ui.overlay(:center, () => {
+    ui.canvas(:fixed(width), :fixed(height), (edit page) => draw(edit page, app, look, zoom))
+  })
 }
 
 fn beat(edit app: App) {
@@ -119,7 +124,7 @@ fn handle_key(edit app: App, key: tui.Key) -> Bool {
   true
 }
 
-fn draw(edit frame: Frame, app: App, look: Look, zoom: Zoom) {
+fn draw(edit page: Frame, app: App, look: Look, zoom: Zoom) {
   var art = scene.paint(app.game, app.ticks, app.ticks_fallen).to_frame(look, zoom)
   if app.game.day is some(day) { signs.put_queues(edit art, app.game, day, look, zoom) }
   if app.phase is :ready {
@@ -128,7 +133,6 @@ fn draw(edit frame: Frame, app: App, look: Look, zoom: Zoom) {
 
   if app.phase is :ready | :over { signs.put_notice(edit art, file_trouble(app)) }
   if app.is_hurrying { signs.put_notice(edit art, hurry_notice(app)) }
-  var page = Frame.new((art.columns, art.rows + text_rows))
   put_top_line(edit page, app)
   said = message(app)
   put_centered(edit page, 1, said.text, said.style)
@@ -136,8 +140,6 @@ fn draw(edit frame: Frame, app: App, look: Look, zoom: Zoom) {
   put_centered(edit page, page.rows - 1, key_help(app.phase, app.next_day()), Style {
     bold: app.phase is not :playing,
   })
-
-  frame.put_frame((frame.columns - page.columns) / 2, (frame.rows - page.rows) / 2, page)
 }
 
 fn put_top_line(edit page: Frame, app: App) {
