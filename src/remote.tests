@@ -283,6 +283,17 @@ test "the game runs no slower for any keys, at any rate, over any connection" (
   })
 }
 
+test "keys case 8: holding p down doesn't stop the clock" with scenarios {
+  scenarios.run(main.main, autostart: false, () => {
+    var player = Remote.new()
+    player.program.type_text("2\r")
+    player.keep_pressing(["p"], 8s / 240)
+    player.watch(8020ms)
+    expect player.typing?.pressed == 240
+    expect player.screen.contains("p pause") and player.screen.contains("Sundown: 56 s")
+  })
+}
+
 test "driving the line in and out doesn't stop the game" with scenarios {
   scenarios.run(main.main, autostart: false, () => {
     var player = Remote.new(each(150ms, 600ms, 1500ms))
