@@ -1,5 +1,6 @@
 // These tests play the real main from the far end of a connection. As with ssh, the connection
 // takes whatever the program writes, even while it delivers none of it.
+import sim
 import tasks
 import extra/tui
 import server/scenarios { HostProcess, start_command }
@@ -291,6 +292,43 @@ test "keys case 8: holding p down doesn't stop the clock" with scenarios {
     player.watch(8020ms)
     expect player.typing?.pressed == 240
     expect player.screen.contains("p pause") and player.screen.contains("Sundown: 56 s")
+  })
+}
+
+type Interruption = pause | small_window
+
+// In milliseconds.
+data Spell { playing: u8, paused: u8, by: Interruption }
+type Spells = List<Spell> where 1 <= it.size <= 4
+
+test "the warning lasts three seconds of play, however pauses cut them up" (spells: Spells)
+    with scenarios {
+  set_time_limit(120s)
+  scenarios.run(main.main, autostart: false, () => {
+    sim.set_max_delay(0ms)
+    program = Remote.new(answers_to_lose: 1_000_000).program  // So it never waits for an answer.
+    program.type_text(overload)
+
+    // The first tick isn't part of the warning.
+    var left = 3050ms - 5ms, count = 0
+    loop {
+      spell = spells[count % spells.size]
+      count += 1
+      playing = min(left, 10ms + 1ms * Int(spell.playing))
+      _ = tasks.sleep(playing)
+      left -= playing
+      if left == 0s { break }
+
+      if spell.by is :pause { program.type_text("p") } else { program.resize(60, 20) }
+      _ = tasks.sleep(1ms + 1ms * Int(spell.paused))
+      if spell.by is :small_window { program.resize(80, 24) }
+      _ = tasks.sleep(1ms)
+      program.type_text("p")
+    }
+
+    expect not program.terminal_output().contains("fallen")
+    _ = tasks.sleep(10ms)
+    expect program.terminal_output().contains("fallen")
   })
 }
 
