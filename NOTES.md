@@ -43,6 +43,7 @@ They hold in the endless game and on market days alike.
   in one that's large enough. While it's too small, the keys do nothing but quit.
 - After Ctrl-Z and `fg`, a game that was in play comes back in the ordinary pause, as it was left. Any
   other comes back as it was.
+- All the time in play counts toward the next tick, however it's cut up by pauses.
 - If the computer stalls or the program is suspended, the game loses that time and doesn't catch up.
 - The game stands still while the terminal is over half a second behind, and a new warning waits
   until the terminal has shown it. Keys never lengthen either wait. A screen that's redrawn for a

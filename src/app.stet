@@ -3,6 +3,7 @@ import ./ballast { Move }
 import ./bests { Bests, Scores }
 import ./game { Game }
 import ./market { Day }
+import ./metronome { Metronome }
 import ./traffic { Side }
 
 // How long play may stand still for the terminal before it pauses.
@@ -21,6 +22,7 @@ pub type App {
   pub readonly ticks_fallen: Size = 0,
   pub readonly scores: Scores,
   pub readonly is_hurrying: Bool = false,
+  pub metronome: Metronome = Metronome.new(),
   seed: Int,
   waiting_since: MonotonicTime? = none,  // while play stands still for the terminal
 }

@@ -7,6 +7,7 @@ import ./bests_file
 import ./game { Game }
 import ./link { Link }
 import ./market { Day }
+import ./metronome { Metronome }
 import ./picture { Look, Zoom }
 import ./scene
 import ./signs { put_centered }
@@ -58,7 +59,12 @@ fn show_game(edit app: App, look: Look, zoom: Zoom) {
     event is :key(key, :plain) and handle_key(edit app, without_caps(key))
   })
 
-  if app.phase is :playing | :over and ui.every("tick", game.tick_length) { beat(edit app) }
+  if app.phase is not :playing | :over {
+    app.metronome.stop(Clock.monotonic())
+  } else if is_beat_due(edit app.metronome) {
+    beat(edit app)
+  }
+
   if app.game.line.is_outside() and not was_outside { Link.note_warning() }
 
   // This comes before the frame, so a best that the player has seen is already safe.
@@ -69,6 +75,14 @@ fn show_game(edit app: App, look: Look, zoom: Zoom) {
   ui.overlay(:center, () => {
     ui.canvas(:fixed(width), :fixed(height), (edit page) => draw(edit page, app, look, zoom))
   })
+}
+
+// `ui.every` won't do, since it starts a whole new period after each pause.
+fn is_beat_due(edit pulse: Metronome) -> Bool {
+  pulse.run(Clock.monotonic())
+  is_due = ui.after("beat {pulse.number}", pulse.delay)
+  if is_due { pulse.advance(Clock.monotonic()) }
+  is_due
 }
 
 fn beat(edit app: App) {
@@ -95,6 +109,7 @@ fn ask_for_room(edit app: App) {
   claim app.phase == if old app.phase is :playing { :paused } else { old app.phase }
 
   app.pause()
+  app.metronome.stop(Clock.monotonic())
   if ui.is_pressed(:char('q')) or ui.is_pressed(:char('Q')) { ui.quit() }
   needed = "{picture.width} by {picture.rows + text_rows}"
   ui.text("The game is waiting for a window of at least {needed}. Press q to quit.")

@@ -1,4 +1,5 @@
 import system { FakeDisk }
+import tasks
 import ./helpers { bests_path, env_with_home }
 import ./screen_check
 import ./traffic { Side }
@@ -34,10 +35,16 @@ fn Rig.press(edit self, keys: Str) -> Text {
   @screen()
 }
 
+// The session's timers don't go by the clock, so both have to move.
+fn Rig.advance(edit self, time: Duration) {
+  _ = tasks.sleep(time)
+  @session.advance(time)
+}
+
 fn Rig.wait(edit self, ticks: Int) -> Text {
   var shown = ""
   for _ in 0..ticks {
-    @session.advance(50ms)
+    @advance(50ms)
     shown = @screen()
   }
 
@@ -130,8 +137,9 @@ test "the warning goes when the line comes back" {
 
 test "a stalled computer doesn't use up the warning" {
   var rig = overloaded()
-  rig.session.advance(1m)
+  rig.advance(1m)
   expect rig.screen().contains(alarm) and rig.app.game.ticks_outside == 1
+  expect rig.wait(1).contains(alarm) and rig.app.game.ticks_outside == 2
 }
 
 test "a pause stops the clock and the cart" {
@@ -141,6 +149,18 @@ test "a pause stops the clock and the cart" {
   expect rig.wait(70).contains(alarm) and rig.app.game.ballast == before
   _ = rig.press(each("p", "\r"))
   expect rig.wait(20).contains("Collapse in 2.0 s")
+}
+
+test "a tick that was overdue at a pause comes as soon as the game carries on" {
+  var rig = overloaded()
+  _ = tasks.sleep(60ms)  // The key gets in ahead of the timer.
+  _ = rig.press("p")
+  _ = rig.wait(10)
+  expect rig.app.game.ticks == 0
+  _ = rig.press("p")
+  rig.advance(1ms)
+  _ = rig.screen()
+  expect rig.app.game.ticks == 1
 }
 
 test "a window that's too small pauses the game" {
