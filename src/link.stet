@@ -4,9 +4,9 @@
 // question follows each one, which the terminal answers once it has had all that came before.
 //
 // The answers are all alike, so they can only be counted, and a lost one looks just like a late
-// one. A roll call makes up for lost answers without guessing which they are. It asks one more
-// question than there are answers missing, so the count can only get that far if the terminal has
-// reached it.
+// one. A roll call makes up for lost answers without guessing which they are. It's a run of
+// questions, and it takes one more answer than were missing to prove that the terminal has reached
+// it.
 import screen_io { ScreenIo }
 import tasks
 import ./input { Sorter }
@@ -90,14 +90,16 @@ pub fn Receipts.roll_call_chances(self) -> tasks.Notify { @chances }
 // Any of the missing answers may be lost, even those to a roll call.
 pub fn Receipts.ask_again(edit self) { (@may_have_lost, @should_repeat) = (true, true) }
 
-// Returns what to write, which is nothing unless a roll call is due. A new one can double the
+// Returns what to write, which is nothing unless a roll call is due. A new one can treble the
 // missing answers, so until the terminal has reached the last, that's at most repeated.
 pub fn Receipts.call_roll(edit self) -> Text {
   if not @may_have_lost or @writing_since is not none { return "" }
   should_repeat = replace(edit @should_repeat, false)
   if @is_calling_roll() and not should_repeat { return "" }
   if not @is_calling_roll() { @roll_call = @asked + 1 }
-  @questions(@roll_call - @confirmed)
+
+  // It asks twice as often as it has to, since some of its own answers may be lost.
+  @questions(2 * (@roll_call - @confirmed))
 }
 
 // Play has to wait for a roll call, since ticks that were drawn behind it would need another.

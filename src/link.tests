@@ -46,7 +46,7 @@ test "a warning that wasn't confirmed before a resize or Ctrl-Z is confirmed by 
   if each(true, false) { receipts.note_redraw() } else { receipts.ask_again() }
   _ = receipts.ask(start + 4s)
   receipts.note_written()
-  expect receipts.call_roll() == question.repeat(6) and receipts.call_roll() == ""
+  expect receipts.call_roll() == question.repeat(12) and receipts.call_roll() == ""
 
   // These may be the late answers for the three ticks.
   _ = receipts.hear(answer.repeat(3), start)
@@ -60,7 +60,7 @@ test "pressing Enter at a frozen screen repeats the same roll call, and confirms
   var receipts = three_behind(start)
   for _ in 0..100 {
     receipts.ask_again()
-    expect receipts.call_roll() == question.repeat(4) and receipts.call_roll() == ""
+    expect receipts.call_roll() == question.repeat(8) and receipts.call_roll() == ""
     expect receipts.lag(start + 3s) == 3s
   }
 }

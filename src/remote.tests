@@ -421,6 +421,21 @@ test "one Enter mends a lost answer, even if it's pressed before the pause is on
   })
 }
 
+test "one Enter carries on even if a few more answers are lost after it" with scenarios {
+  scenarios.run(main.main, autostart: false, () => {
+    var player = Remote.new()
+    player.program.type_text(overload)
+    player.watch(500ms)
+    player.answers_to_lose = 1_000_000
+    player.watch(3s)
+    expect player.screen.contains(stalled)
+    player.answers_to_lose = each(1, 5)
+    player.program.type_text("\r")
+    player.watch(step * 2)
+    player.check_collapse(2500ms)
+  })
+}
+
 test "a roll call that wasn't needed doesn't go on slowing the game" with scenarios {
   scenarios.run(main.main, autostart: false, () => {
     var player = Remote.new(1500ms)
