@@ -6,8 +6,9 @@ They hold in the endless game and on market days alike.
 1. The line that I see balances everything that's on the bridge right now: the stones, the wagons,
    the sandbags, and the cart with what's in it.
 2. The line is drawn outside the stone exactly where the game counts it as outside.
-3. The arch falls only after the line has stayed outside through a whole warning that I could see.
-   README.md gives the limits.
+3. The arch falls only after the line has stayed outside through a whole warning that I could see,
+   whatever I resize or press, on a terminal that answers. The start of a freeze may cost about half a
+   second. README.md gives the limits.
 4. Sandbags are never created or lost.
 5. Each wagon scores its weight once, when it reaches the far bank, and nothing scores after an
    ending.
@@ -20,6 +21,9 @@ They hold in the endless game and on market days alike.
 10. Hurrying changes no result. The same cart, bag and gate keys, at the same moments on the wagons'
     clock, give the same ending, score and winning time.
 11. The screen says "HURRY x4" whenever the game is running fast.
+12. No arrow key ever makes another key's move.
+13. While the game is in play and the terminal keeps up, no key holds up the clock. README.md gives the
+    limit.
 
 ## Other rules
 - Of all the lines that could carry the loads, the game shows and judges the one that runs from bank
@@ -55,10 +59,11 @@ They hold in the endless game and on market days alike.
 - When play has stood still for the terminal for two seconds in a row, the game pauses, and the bottom
   line says that the terminal stopped answering. After a shorter hitch, it goes on by itself.
 - Only Enter ends that pause. No time runs until the terminal has caught up, and if it doesn't, the
-  game pauses again after two seconds. One Enter makes up for any lost answers, as does Ctrl-Z.
+  game pauses again after two seconds. Once the terminal answers again, one Enter makes up for any lost
+  answers, as does Ctrl-Z.
 - A round trip of over two seconds brings that pause again and again.
 - Quitting or suspending waits up to a second for the terminal to catch up, and drops any keys that
-  are typed meanwhile. That includes answers that play has given up on, since they may only be late.
+  are typed meanwhile. That includes answers that play has made up for, since they may only be late.
 - In a window with room for it, the picture is drawn two, three or four times as large.
 - With fewer than 256 colors, or with NO_COLOR, it's drawn in characters, and the line is `X` where
   it's outside.

@@ -50,13 +50,13 @@ pub type Receipts {
   missing: Size = 0,            // answers that may still come, whether or not they're waited for
   latest: Size = 0,             // the first question of the last frame or roll call
   roll_call: Size = 0,          // the first question of the last roll call
-  may_have_lost: Bool = false,  // until the terminal has confirmed everything
-  should_repeat: Bool = false,
+  may_have_lost: Bool = false,  // if so, the next wait brings a roll call
+  should_repeat: Bool = false,  // even if the last one hasn't been answered
+  has_answered: Bool = false,
   awaited: Deque<Question> = Deque(),    // for unconfirmed frames with news, oldest first
   news: News = News {},                  // for the next frame
   writing_since: MonotonicTime? = none,  // while the terminal hasn't taken the last frame
-  chances: tasks.Notify,
-  has_answered: Bool = false,
+  chances: tasks.Notify,                 // for a roll call
   sorter: Sorter = Sorter.new(),
 }
   // Only an answer ends the wait for a frame, and no key or resize does.
@@ -167,6 +167,8 @@ pub Watched is ScreenIo {
   fn draw(self, text: Str) -> ScreenIo.draw {
     drawn = ScreenIo.draw(text + Link.ask(Clock.monotonic()))
     Link.note_written()
+
+    // A roll call doesn't wait for the next beat, which may be the one that pauses.
     if Link.is_far_behind(Clock.monotonic()) { Link.roll_call_chances().wake_all() }
     drawn
   }

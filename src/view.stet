@@ -97,7 +97,8 @@ fn beat(edit app: App) {
   }
 }
 
-// The game stands still while the terminal is far behind, and until it has shown a new warning.
+// The game stands still while the terminal is far behind, and until it has shown a new warning or
+// answered a roll call.
 fn waits_for_terminal(current: Game, now: MonotonicTime) -> Bool {
   is_warning_unseen = current.ticks_outside == 1 and Link.is_warning_unconfirmed()
   Link.is_far_behind(now) or is_warning_unseen or Link.is_calling_roll()
