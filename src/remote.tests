@@ -640,9 +640,10 @@ type Speed = Int where 4 <= it <= 40
 // Too short to slow the game, in hundredths of a second.
 type FastLatency = Int where 0 <= it <= 45
 
-// Presses Enter, unless that could clear the ending away.
-fn Remote.carry_on(self) {
-  if not @program.terminal_output().contains("Collapse in 0.0") { @program.type_text("\r") }
+// Presses Enter, unless that would clear the ending away. A fall that's about to come goes first.
+fn Remote.carry_on(edit self) {
+  if @program.terminal_output().contains("Collapse in 0.0") { @watch(100ms) }
+  if not @program.terminal_output().contains("fallen") { @program.type_text("\r") }
 }
 
 fn Remote.act(edit self, burst: Burst) {
