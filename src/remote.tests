@@ -178,12 +178,13 @@ test "a freeze costs at most half a second of the warning, whatever is done mean
           player.program.type_text("\x1a")
           player.freeze(1100ms)
           player.program.signal(:cont)
-          player.freeze(100ms)  // It takes a moment to redraw.
         }
       }
 
       player.freeze(step * Int(after))
     }
+
+    player.freeze(100ms)  // A redraw clears the screen a moment before it writes the frame.
 
     // The first tick that's drawn in the freeze may be the third, and the display is rounded.
     player.watch(step)
