@@ -101,8 +101,9 @@ They hold in the endless game and on market days alike.
   best. Nor is a time that another copy has already matched and saved.
 - The endless best is set when the arch falls. Market days don't count toward it.
 - Bests are read at the start and at each save, so that's when another copy's appear.
-- A damaged best counts as none, and the next save drops it, but keeps the others. A time that its day
-  couldn't be won in is damaged. A file that can't be read at all is never overwritten.
+- Every best on a damaged line of the file counts as none, so a lost line break costs two. The next
+  save drops that line, and keeps the others. A time that its day couldn't be won in is damaged. A file
+  that can't be read at all is never overwritten.
 - Reading and saving give up after four seconds, if the disk or another copy holds them up. A best
   that couldn't be saved lasts until the player quits, and is tried again at each later ending.
 - Trouble with reading or saving is shown before the start and after an ending.

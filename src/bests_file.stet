@@ -13,7 +13,7 @@ import ./traffic { Tonnes }
 // or on another copy that was stopped in the middle of its own save.
 const max_wait = 4s
 
-// Each best has a line of its own, so that damage to one doesn't cost the others.
+// Each best has a line of its own, since damage costs every best on its line.
 type Entry = endless(Tonnage) | market(Win)
 data Tonnage { tonnes: Tonnes }
 data Win { day: Day, tenths: Int }
