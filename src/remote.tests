@@ -1,97 +1,11 @@
-// These tests play the real main from the far end of a connection. As with ssh, the connection
-// takes whatever the program writes, even while it delivers none of it.
+// These tests play the real main from the far end of a connection.
 import sim
 import tasks
 import extra/tui
-import server/scenarios { HostProcess, start_command }
+import server/scenarios { HostProcess }
 import ./helpers
 import ./main
-
-const step = 10ms
-const question = "\x1b[5n"
-const answer = "\x1b[0n"
-const stalled = "PAUSED: the terminal stopped answering    Enter to carry on    q quit"
-
-// One frame, so that the screen is never read with a line half written.
-data Packet { due: MonotonicTime, bytes: List<u8> }
-
-// The player's terminal.
-type Remote {
-  program: HostProcess,
-  screen: Text = "",
-  time_warned: Duration = 0s,   // how long the screen has shown a warning, outside a pause
-  latency: Duration,            // how long output takes to reach it
-  bytes_a_second: Int? = none,  // if the connection is narrow
-  busy_until: MonotonicTime,
-  pane: tui.Pane,
-  in_flight: Deque<Packet> = Deque(),
-  sent: Size = 0,  // the bytes of output that have set out
-  typing: Typing? = none,
-  answers_to_lose: Size = 0,
-}
-
-// Keys that the player presses in turn, without stopping.
-data Typing { keys: List<Text>, gap: Duration, due: MonotonicTime, pressed: Size = 0 }
-
-// Starts the program, and waits for its first screen.
-fn Remote.new(latency: Duration = 0s, answers_to_lose: Size = 0) -> Remote {
-  var remote = Remote {
-    program: start_command("", has_terminal: true),
-    latency,
-    busy_until: Clock.monotonic(),
-    pane: tui.Pane.new(80, 24, 0),
-    answers_to_lose,
-  }
-
-  remote.watch(1s + latency)
-  expect remote.screen.contains("Enter knocks out the supports")
-  remote
-}
-
-// Lets time pass while nothing reaches the terminal. A warning that's stuck on the screen is little
-// use, so it counts for no more than half a second and a tick.
-fn Remote.freeze(edit self, time: Duration) {
-  _ = tasks.sleep(time)
-  if @screen.contains("THE LINE IS OUTSIDE") and not @screen.contains("PAUSED") {
-    @time_warned += min(time, 550ms)
-  }
-}
-
-// Lets time pass while the terminal shows the output, and answers any questions in it.
-fn Remote.watch(edit self, time: Duration) {
-  for _ in 0..time.ms() / step.ms() {
-    output = @program.terminal_output()
-    while @sent < output.size {
-      rest = output.bytes[@sent..]
-      size = rest.find_bytes(question).map(at => at + question.size) else rest.size
-      @busy_until = max(@busy_until, Clock.monotonic())
-      if @bytes_a_second is some(speed) { @busy_until += 1s * size / speed }
-      @in_flight.push_back(Packet { due: @busy_until + @latency, bytes: rest[..size] })
-      @sent += size
-    }
-
-    while @in_flight.first() is some(packet) and packet.due <= Clock.monotonic() {
-      answers = @pane.push(packet.bytes).count(answer)
-      lost = min(answers, @answers_to_lose)
-      @answers_to_lose -= lost
-      @program.type_text(answer.repeat(answers - lost))
-      @screen = @pane.frame(0).text()
-      _ = @in_flight.pop_front()
-    }
-
-    if edit @typing is some(typing) and typing.due <= Clock.monotonic() {
-      @program.type_text(typing.keys[typing.pressed % typing.keys.size])
-      typing.pressed += 1
-      typing.due += typing.gap
-    }
-
-    @freeze(step)
-  }
-}
-
-fn Remote.keep_pressing(edit self, take keys: List<Text>, gap: Duration) {
-  @typing = Typing { keys, gap, due: Clock.monotonic() + gap }
-}
+import ./remote/connection { Remote, answer, question, stalled, step }
 
 // Parks the full cart on the left haunch, which is more than the bare arch can take.
 const overload = "\raaaaawdd"
@@ -307,7 +221,7 @@ test "the warning lasts three seconds of play, however pauses cut them up" (spel
   set_time_limit(120s)
   scenarios.run(main.main, autostart: false, () => {
     sim.set_max_delay(0ms)
-    program = Remote.new(answers_to_lose: 1_000_000).program  // So it never waits for an answer.
+    program = Remote.new(is_silent: true).program  // So it never waits for an answer.
     program.type_text(overload)
 
     // The first tick isn't part of the warning.
@@ -399,7 +313,7 @@ test "the whole warning is seen through any freezes, whichever answers were lost
 
 test "warning case 3: a terminal that never answers is taken on trust" with scenarios {
   scenarios.run(main.main, autostart: false, () => {
-    var player = Remote.new(answers_to_lose: 1_000_000)
+    var player = Remote.new(is_silent: true)
     player.program.type_text("2\rz")
     player.watch(6550ms)
     expect player.time_warned == 0s
@@ -427,9 +341,10 @@ test "one Enter carries on even if a few more answers are lost after it" with sc
     var player = Remote.new()
     player.program.type_text(overload)
     player.watch(500ms)
-    player.answers_to_lose = 1_000_000
+    player.is_silent = true
     player.watch(3s)
     expect player.screen.contains(stalled)
+    player.is_silent = false
     player.answers_to_lose = each(1, 5)
     player.program.type_text("\r")
     player.watch(step * 2)
@@ -564,7 +479,7 @@ test "once the terminal answers again, one Enter carries on, however many came b
     var player = Remote.new(step * latency)
     player.program.type_text(overload)
     player.watch(step * Int(seen / 2))
-    if are_answers_lost { player.answers_to_lose = 1_000_000 }
+    if are_answers_lost { player.is_silent = true }
     for press in 0..presses + 3 {
       if press < presses { player.program.type_text("\r") }
       if are_answers_lost { player.watch(1500ms) } else { player.freeze(1500ms) }
@@ -572,7 +487,7 @@ test "once the terminal answers again, one Enter carries on, however many came b
 
     player.watch(player.latency + step)
     expect player.screen.contains(stalled)
-    player.answers_to_lose = 0
+    player.is_silent = false
     player.program.type_text("\r")
     player.watch(player.latency + step * 2)
     player.check_collapse(4s + player.latency * 8)
@@ -1058,13 +973,7 @@ test "a disk that doesn't answer stops neither the start nor a win" with scenari
   scenarios.run(main.main, autostart: false, settings: [home], () => {
     scenarios.write_file(helpers.bests_path, "")
     scenarios.main_host().edit_disk(disk => { expect disk.stall("/home/player") })
-    var player = Remote {
-      program: start_command("", has_terminal: true),
-      latency: 0s,
-      busy_until: Clock.monotonic(),
-      pane: tui.Pane.new(80, 24, 0),
-    }
-
+    var player = Remote.start()
     player.watch(4100ms)
     expect player.screen.contains("Couldn't read the saved bests")
     for (keys, time) in [("3\rx", 6020ms), ("zx", 6s), ("zx", 22_600ms + 4s)] {
