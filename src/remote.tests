@@ -6,6 +6,9 @@ import server/scenarios { HostProcess }
 import ./helpers
 import ./main
 import ./remote/connection { Remote, answer, question, stalled, step }
+import ./remote/events {
+  Event, FastLatency, Latency, Outages, ShortLatency, undergo, undergo_outages,
+}
 
 // Parks the full cart on the left haunch, which is more than the bare arch can take.
 const overload = "\raaaaawdd"
@@ -45,11 +48,6 @@ fn Remote.check_collapse(edit self, limit: Duration, may_pause: Bool = false) {
   expect @time_warned >= 3s - 50ms
 }
 
-// Times in hundredths of a second.
-data Outage { after: u8, length: Length }
-type Length = Int where 0 <= it <= 600
-type Outages = List<Outage> where 1 <= it.size <= 3
-
 test "the whole warning is seen, however slow the connection is and whenever it freezes" (
   latency: u8,
   outages: Outages,
@@ -58,22 +56,17 @@ test "the whole warning is seen, however slow the connection is and whenever it 
   scenarios.run(main.main, autostart: false, () => {
     var player = Remote.new(step * Int(latency))
     player.program.type_text(overload)
-    for outage in outages {
-      player.watch(step * Int(outage.after))
-      player.freeze(step * outage.length)
-    }
-
+    undergo_outages(edit player, outages)
     player.check_collapse(4s + player.latency * 10, may_pause: true)
   })
 }
 
-// What the player may try on a frozen screen.
-type Poke = resize | redraw | drop | pause | enter | suspend
-type Pokes = List<(Poke, u8)> where 1 <= it.size <= 8
+type FrozenScreenEvent = Event where it is :resize | :redraw | :drop | :pause | :enter | :suspend
+type FrozenScreenEvents = List<(FrozenScreenEvent, u8)> where 1 <= it.size <= 8
 
 test "a freeze costs at most half a second of the warning, whatever is done meanwhile" (
   seen: Latency,
-  pokes: Pokes,
+  meanwhile: FrozenScreenEvents,
 ) with scenarios {
   set_time_limit(120s)
   scenarios.run(main.main, autostart: false, () => {
@@ -81,20 +74,8 @@ test "a freeze costs at most half a second of the warning, whatever is done mean
     player.program.type_text(overload)
     player.watch(step * (seen + 2))
     before = player.tenths_left()
-    for (poke, after) in pokes {
-      match poke {
-        :resize => player.program.resize(80, 24)
-        :redraw => player.program.type_text("\x0c")
-        :drop => player.program.type_text("s")
-        :pause => player.program.type_text("p")
-        :enter => player.program.type_text("\r")
-        :suspend => {
-          player.program.type_text("\x1a")
-          player.freeze(1100ms)
-          player.program.signal(:cont)
-        }
-      }
-
+    for (event, after) in meanwhile {
+      undergo(edit player, event)
       player.freeze(step * Int(after))
     }
 
@@ -159,9 +140,6 @@ table Fidget | key: Str {
 }
 
 type Fidgets = List<Fidget> where 1 <= it.size <= 4
-
-// Up to 1.9 s, in hundredths of a second.
-type Latency = Int where 0 <= it <= 190
 
 // Plays the same game every time, and returns how long it takes until the arch has fallen, if it's
 // overloaded, or else until the supports have.
@@ -302,11 +280,7 @@ test "the whole warning is seen through any freezes, whichever answers were lost
     player.watch(step * Int(later.0))
     player.answers_to_lose += later.1
     player.watch(2500ms)
-    for outage in outages {
-      player.watch(step * Int(outage.after))
-      player.freeze(step * outage.length)
-    }
-
+    undergo_outages(edit player, outages)
     player.check_collapse(15s, may_pause: true)
   })
 }
@@ -417,35 +391,36 @@ fn Onlooker.check(edit self, program: HostProcess) {
   if @screen.contains(stalled) { expect still >= 2s }
 }
 
-type Mishap = lose_answer | freeze(Length) | press_enter_if_paused
-type Mishaps = List<(u8, Mishap)> where 1 <= it.size <= 5
+type AnswerEvent = Event where it is :lose_answer | :freeze(_) | :enter
+type AnswerEvents = List<(u8, AnswerEvent)> where 1 <= it.size <= 5
 
 test "whatever befalls the answers, play pauses after two seconds, and one Enter mends it" (
   latency: Latency,
-  mishaps: Mishaps,
+  history: AnswerEvents,
 ) with scenarios {
   set_time_limit(120s)
   scenarios.run(main.main, autostart: false, () => {
     var player = Remote.new(step * latency)
     var onlooker = Onlooker { pane: tui.Pane.new(80, 24, 0), changed: Clock.monotonic() }
     player.program.type_text(overload)
-    for (after, mishap) in mishaps {
+    for (after, event) in history {
       for _ in 0..after {
         player.watch(step)
         onlooker.check(player.program)
       }
 
-      match mishap {
-        :lose_answer => player.answers_to_lose += 1
+      match event {
+        // The onlooker has to see each step of a freeze.
         :freeze(length) => for _ in 0..length {
-          _ = tasks.sleep(step)
+          player.freeze(step)
           onlooker.check(player.program)
         }
-        :press_enter_if_paused => if onlooker.screen.contains(stalled) {
-          player.program.type_text("\r")
+        :enter => if onlooker.screen.contains(stalled) {
+          undergo(edit player, event)
           player.watch(step)
           onlooker.check(player.program)
         }
+        else => undergo(edit player, event)
       }
     }
 
@@ -544,17 +519,14 @@ test "warning case 1: resizing over a narrow connection doesn't use up the warni
   })
 }
 
-// What the player may do over and over, at about thirty times a second.
-type Flurry = resize | redraw | drop_and_lift | enter
-data Burst { flurry: Flurry, times: Times, is_in_pause: Bool, rest: u8 }
+// Something that the player does over and over, at about thirty times a second.
+data Burst { event: RepeatedEvent, times: Times, is_in_pause: Bool, rest: u8 }
+type RepeatedEvent = Event where it is :resize | :redraw | :drop | :enter
 type Times = Int where 1 <= it <= 30
 type Bursts = List<Burst> where 1 <= it.size <= 4
 
 // In kilobytes a second. A whole screen of characters is about three kilobytes.
 type Speed = Int where 4 <= it <= 40
-
-// Too short to slow the game, in hundredths of a second.
-type FastLatency = Int where 0 <= it <= 45
 
 // Presses Enter, unless that would clear the ending away. A fall that's about to come goes first.
 fn Remote.carry_on(edit self) {
@@ -565,11 +537,10 @@ fn Remote.carry_on(edit self) {
 fn Remote.act(edit self, burst: Burst) {
   if burst.is_in_pause { @program.type_text("p") }
   for i in 0..burst.times {
-    match burst.flurry {
-      :resize => @program.resize(80, 24)
-      :redraw => @program.type_text("\x0c")
-      :drop_and_lift => @program.type_text(if i % 2 == 0 { "s" } else { "w" })
+    match burst.event {
       :enter => @carry_on()
+      :drop if i % 2 == 1 => @program.type_text("w")  // It lifts the bag, to drop it again.
+      else => undergo(edit self, burst.event)
     }
 
     @watch(30ms)
@@ -724,29 +695,21 @@ test "no answer is left over for the shell after a resize" with scenarios {
   })
 }
 
-type Upset = resize | freeze(Length) | enter | drive
-type Upsets = List<(Upset, u8)> where 1 <= it.size <= 4
-
-// Within the second that leaving waits for, in hundredths of a second.
-type ShortLatency = Int where 0 <= it <= 95
+type EventInPlay = Event where it is :resize | :freeze(_) | :enter | :drive
+type EventsInPlay = List<(EventInPlay, u8)> where 1 <= it.size <= 4
 
 test "no answer is left over for the shell, whatever came before" (
   latency: ShortLatency,
-  upsets: Upsets,
+  history: EventsInPlay,
   is_suspended: Bool,
 ) with scenarios {
   set_time_limit(120s)
   scenarios.run(main.main, autostart: false, () => {
     var player = Remote.new(step * latency)
     player.program.type_text("\r")
-    for (upset, before) in upsets {
+    for (event, before) in history {
       player.watch(step * Int(before))
-      match upset {
-        :resize => player.program.resize(80, 24)
-        :freeze(length) => player.freeze(step * length)
-        :enter => player.program.type_text("\r")
-        :drive => player.program.type_text("a")
-      }
+      undergo(edit player, event)
     }
 
     player.watch(step)
@@ -996,11 +959,7 @@ test "the whole warning is seen while hurrying, over any connection and whenever
 
     // Day 2's first wagon brings on a warning by itself.
     player.program.type_text(if is_overloaded { "\rf" + overload } else { "2\rzf" })
-    for outage in outages {
-      player.watch(step * Int(outage.after))
-      player.freeze(step * outage.length)
-    }
-
+    undergo_outages(edit player, outages)
     player.check_collapse(11s + player.latency * 25, may_pause: true)
   })
 }
