@@ -100,7 +100,7 @@ test "nothing changes after a win" {
   expect current.ending() == :won and current.ballast == won.ballast and current.ticks == 690
 }
 
-// A day as the ticket words it, with its own copy of the numbers. It takes the line from the game.
+// A day as README.md words it, with its own copy of the numbers. It takes the line from the game.
 type Model {
   queues: List<List<Int>>,  // left, then right
   sundown_ms: Int,
@@ -156,7 +156,10 @@ fn Model.tick(edit self, edit current: Game) {
 
 type Press = gate(Side) | both_gates | move(Move)
 
-test "a day goes as the ticket says, whatever is pressed" (day: Day, presses: List<(Press, u8)>) {
+test "a day goes as a plain model of its rules does, whatever is pressed" (
+  day: Day,
+  presses: List<(Press, u8)>,
+) {
   var current = Game.new(1, day), model = model_of(day)
   for (press, ticks) in presses {
     if press is :move(move) { current.play(move) }

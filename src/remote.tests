@@ -177,7 +177,7 @@ test "the game runs no slower for any keys, at any rate, over any connection" (
   })
 }
 
-test "keys case 8: holding p down doesn't stop the clock" with scenarios {
+test "holding p down doesn't stop the clock" with scenarios {
   scenarios.run(main.main, autostart: false, () => {
     var player = Remote.new()
     player.program.type_text("2\r")
@@ -250,7 +250,7 @@ test "after a lost answer, the warning runs to its end with one Enter at most" w
   })
 }
 
-test "warning case 2: a freeze pauses the game even if the first answers were lost" with scenarios {
+test "a freeze pauses the game even if the first answers were lost" with scenarios {
   scenarios.run(main.main, autostart: false, () => {
     var player = Remote.new(answers_to_lose: each(1, 3))
     player.program.type_text("2\rz")
@@ -285,7 +285,7 @@ test "the whole warning is seen through any freezes, whichever answers were lost
   })
 }
 
-test "warning case 3: a terminal that never answers is taken on trust" with scenarios {
+test "a terminal that never answers is taken on trust" with scenarios {
   scenarios.run(main.main, autostart: false, () => {
     var player = Remote.new(is_silent: true)
     player.program.type_text("2\rz")
@@ -503,7 +503,7 @@ fn Remote.drag(edit self, resizes: Int) {
   }
 }
 
-test "warning case 1: resizing over a narrow connection doesn't use up the warning" with scenarios {
+test "resizing over a narrow connection doesn't use up the warning" with scenarios {
   set_time_limit(120s)
   scenarios.run(main.main, autostart: false, settings: ["TERM=xterm-256color"], () => {
     (speed, resizes) = each((125_000, 30), (125_000, 45), (none, 45))
@@ -596,8 +596,7 @@ test "Enter at a screen that's still frozen lets no time run, and it pauses agai
   })
 }
 
-test "warning case 4: pressing Enter at a frozen screen doesn't bring the arch down"
-    with scenarios {
+test "pressing Enter at a frozen screen doesn't bring the arch down" with scenarios {
   scenarios.run(main.main, autostart: false, () => {
     var player = Remote.new()
     player.program.type_text("2\rz")
@@ -798,7 +797,7 @@ fn Remote.cart_stop(self) -> Int {
   (wheels[0] - 7) / 6
 }
 
-test "keys case 5: an arrow that comes in two pieces makes its own move" with scenarios {
+test "an arrow that comes in two pieces makes its own move" with scenarios {
   scenarios.run(main.main, autostart: false, () => {
     (letter, stop, bags) = each(("D", 4, 1), ("A", 5, 2))
     (start, rest) = each(("\x1b", "["), ("\x1b[", ""), ("\x1bO", ""))
@@ -855,7 +854,7 @@ test "an arrow makes its own move and no other, however its bytes are spread out
   })
 }
 
-test "keys case 6: a capital is still a letter, even after a lone Esc" with scenarios {
+test "a capital is still a letter, even after a lone Esc" with scenarios {
   scenarios.run(main.main, autostart: false, () => {
     var player = Remote.new()
     player.type_slowly(["1\r", "D"], 100ms)
@@ -869,7 +868,7 @@ test "keys case 6: a capital is still a letter, even after a lone Esc" with scen
 
 const home = "HOME=/home/player"
 
-// Plays case 4, or case 5 if it's to take a second longer. Keys come just after their tick.
+// The slower win takes a second longer, since the line is outside as the last wagon gets across.
 fn Remote.win_day_3(edit self, is_slower: Bool = false) {
   for (keys, time) in [("3\rx", 6020ms), ("zx", 6s), ("zx", 22s)] {
     @program.type_text(keys)
@@ -890,7 +889,7 @@ fn Remote.win_day_3(edit self, is_slower: Bool = false) {
   expect @screen.contains(if is_slower { "won the day in 35.5 s" } else { "won the day in 34.5 s" })
 }
 
-test "case 7: a best outlasts a kill, and a slower win in another copy" with scenarios {
+test "a best outlasts a kill, and a slower win in another copy" with scenarios {
   set_time_limit(120s)
   scenarios.run(main.main, autostart: false, settings: [home], () => {
     var first = Remote.new(), second = Remote.new()
@@ -906,7 +905,7 @@ test "case 7: a best outlasts a kill, and a slower win in another copy" with sce
   })
 }
 
-test "case 8: junk counts as no bests, and a win is then saved as usual" with scenarios {
+test "junk counts as no bests, and a win is then saved as usual" with scenarios {
   set_time_limit(120s)
   scenarios.run(main.main, autostart: false, settings: [home], () => {
     scenarios.write_file(helpers.bests_path, "junk")
@@ -921,7 +920,7 @@ test "case 8: junk counts as no bests, and a win is then saved as usual" with sc
   })
 }
 
-test "case 8: a day is still won if the home folder can't be written" with scenarios {
+test "a day is still won if the home folder can't be written" with scenarios {
   set_time_limit(120s)
   scenarios.run(main.main, autostart: false, settings: [home], () => {
     scenarios.main_host().edit_disk(disk => disk.denied = ["/home/player"])
@@ -1015,7 +1014,7 @@ test "Ctrl-Z turns hurrying off" with scenarios {
   })
 }
 
-test "hurry case 3: a new copy shows a hurried win" with scenarios {
+test "a new copy shows a hurried win" with scenarios {
   set_time_limit(120s)
   scenarios.run(main.main, autostart: false, settings: [home], () => {
     var player = Remote.new()

@@ -376,7 +376,7 @@ test "nothing that a day shows hides the line or the warning, whatever is played
   expect ["Gate z", "Gate x", "Sundown: ", "Carried across: "].all(text => shown.contains(text))
 }
 
-test "case 1: a day ends at sundown, and a wagon that's still on the bridge scores nothing" {
+test "a day ends at sundown, and a wagon that's still on the bridge scores nothing" {
   var rig = Rig.new()
   expect rig.press("1\rz").contains("Sundown: 60 s")
   _ = rig.wait(89)
@@ -395,7 +395,7 @@ test "case 1: a day ends at sundown, and a wagon that's still on the bridge scor
     and rig.screen().contains("Best: 0 t")
 }
 
-test "case 2: a key for a shut gate does nothing, then or later, and a pause doesn't open it" {
+test "a key for a shut gate does nothing, then or later, and a pause doesn't open it" {
   var rig = Rig.new()
   _ = rig.press("2\rzzzx")
   expect rig.weights_gone() == [6] and rig.sign(:left) == "Gate z, shut 6 s, next 3 t, then 7 t"
@@ -410,7 +410,7 @@ test "case 2: a key for a shut gate does nothing, then or later, and a pause doe
   expect rig.weights_gone() == [6, 3]
 }
 
-test "case 3: the arch falls on a market day, and Enter sets up the same day" {
+test "the arch falls on a market day, and Enter sets up the same day" {
   var rig = Rig.new()
   _ = rig.press("2\rz")
   expect not rig.wait(131).contains(alarm)
@@ -419,7 +419,7 @@ test "case 3: the arch falls on a market day, and Enter sets up the same day" {
   expect rig.press("\r").contains("Day 2  Sundown: 60 s") and rig.app.phase is :ready
 }
 
-test "case 4: a day is won as the last wagon gets across, and Enter sets up the next" {
+test "a day is won as the last wagon gets across, and Enter sets up the next" {
   var rig = Rig.new()
   expect rig.play(day_3 + [(34_450ms, "")]).contains("Carried across: 21 of 39 t")
   shown = rig.wait(1)
@@ -432,7 +432,7 @@ test "case 4: a day is won as the last wagon gets across, and Enter sets up the 
   expect rig.press("0").contains("Best: 0 t")
 }
 
-test "case 5: a day isn't won until the line is inside" {
+test "a day isn't won until the line is inside" {
   var rig = Rig.new()
   shown = rig.play(day_3 + [(34s, "aaaaawdd"), (34_500ms, "")])
   expect shown.contains("Carried across: 39 of 39 t") and shown.contains(alarm)
@@ -449,7 +449,7 @@ test "case 5: a day isn't won until the line is inside" {
   }
 }
 
-test "case 6: a game can be chosen in a pause, but not during play" {
+test "a game can be chosen in a pause, but not during play" {
   var rig = Rig.new()
   playing = rig.press("1\rzs")
   expect rig.press("3") == playing
@@ -623,7 +623,7 @@ fn Rig.check_ordinary_speed(edit self) {
   expect @app.game.time() == before + 1s
 }
 
-test "hurry case 1: the gates, the wagons and sundown run four times as fast" {
+test "the gates, the wagons and sundown run four times as fast" {
   var rig = Rig.new()
   expect rig.press("4\rzf").contains(hurry)
   _ = rig.wait(29)
@@ -640,7 +640,7 @@ test "hurry case 1: the gates, the wagons and sundown run four times as fast" {
   rig.check_ordinary_speed()
 }
 
-test "hurry case 2: f turns hurrying off again" {
+test "f turns hurrying off again" {
   var rig = Rig.new()
   _ = rig.press("2\rF")
   expect rig.wait(100).contains(hurry)
@@ -649,7 +649,7 @@ test "hurry case 2: f turns hurrying off again" {
   expect rig.wait(100).contains("Sundown: 35 s")
 }
 
-test "hurry case 3: a hurried win is timed by the wagons' clock, and is saved as a best" {
+test "a hurried win is timed by the wagons' clock, and is saved as a best" {
   var rig = Rig.new()
   _ = rig.play(day_3 + [(26_500ms, "f")])
   expect rig.wait(39).contains(hurry)
@@ -658,7 +658,7 @@ test "hurry case 3: a hurried win is timed by the wagons' clock, and is saved as
   expect not shown.contains(hurry) and bests_file.load().bests.time(3) == 345
 }
 
-test "hurry case 4: each cart or bag key acts once, and leaves hurrying on" {
+test "each cart or bag key acts once, and leaves hurrying on" {
   var rig = Rig.new()
   _ = rig.press("1\rf")
   _ = rig.wait(20)
@@ -668,7 +668,7 @@ test "hurry case 4: each cart or bag key acts once, and leaves hurrying on" {
   expect state.piles[5] == 2 and state.cart == 4 and state.carried == 0
 }
 
-test "hurry case 5: f does nothing before the start or in a pause, and a pause ends hurrying" {
+test "f does nothing before the start or in a pause, and a pause ends hurrying" {
   var rig = Rig.new()
   ready = rig.press("2")
   expect rig.press("f") == ready
@@ -688,7 +688,7 @@ test "hurry case 5: f does nothing before the start or in a pause, and a pause e
   rig.check_ordinary_speed()
 }
 
-test "hurry case 6: the endless game's first wagon reaches the bridge four times as soon" {
+test "the endless game's first wagon reaches the bridge four times as soon" {
   (keys, beats) = each(("\rf", 33), ("\r", 132))
   var rig = Rig.new()
   _ = rig.press(keys)
