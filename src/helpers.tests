@@ -4,6 +4,21 @@ import ./ballast { Move }
 import ./game { Game }
 import ./picture { Ink, Picture }
 
+pub const bests_path = "/home/player/.local/state/hold-the-arch-up/bests.jsonl"
+
+// Parks the full cart on the left haunch, which is more than the bare arch can take.
+pub const overload_moves: List<Move> = [:left, :left, :left, :left, :left, :lift, :right, :right]
+
+// The keys for those moves.
+pub const overload: Text = overload_moves.map(move => key_for(move)).join("")
+
+table key_for(move: Move) -> Str {
+  :left  => "a"
+  :right => "d"
+  :drop  => "s"
+  :lift  => "w"
+}
+
 // A game that nobody has played, on the first tick that finds the line outside.
 pub fn game_in_trouble(seed: Int) -> Game {
   var current = Game.new(seed)
@@ -34,8 +49,6 @@ pub fn columns_with(canvas: Picture, ink: Ink) -> List<Int> {
   columns = List.filled_by(picture.width, i => picture.left + i)
   columns.filter(x => levels.any(level => canvas.at(x, level) == ink))
 }
-
-pub const bests_path = "/home/player/.local/state/hold-the-arch-up/bests.jsonl"
 
 pub fn env_with_home() -> FakeEnv {
   var env = FakeEnv.new()

@@ -5,6 +5,7 @@ import tasks
 import unix { FakeTerminal }
 import extra/tui
 import ./game { Game }
+import ./helpers { overload }
 import ./screen_check
 
 with Env = FakeEnv.new(),
@@ -86,13 +87,10 @@ test "NO_COLOR gets characters with no color, whatever the terminal can show" {
   }
 }
 
-// Parks the full cart on the left haunch, which is more than the bare arch can take.
-const overload = "\raaaaawdd"
-
 test "on a terminal, the warning still shows after three seconds, and the arch then falls" {
   run_as_written()
   (waited, expected) = each((3s, "THE LINE IS OUTSIDE"), (3100ms, "The arch has fallen"))
-  Stdin.after(1s, overload)
+  Stdin.after(1s, "\r{overload}")
   Stdin.after(1s + waited, "q")
   expect main() == 0 and last_screen().text().contains(expected)
 }
@@ -100,7 +98,7 @@ test "on a terminal, the warning still shows after three seconds, and the arch t
 test "it can be played, paused and quit with Caps Lock on" {
   run_as_written()
   (keys, expected) = each(("P", "PAUSED"), ("PP", "p pause"))
-  Stdin.after(1s, "\rAAAAAWDD" + keys)
+  Stdin.after(1s, "\r{overload.upper_ascii()}{keys}")
   Stdin.after(2s, "Q")
   expect main() == 0
   shown = last_screen().text()
@@ -125,7 +123,7 @@ Blocking is ScreenIo {
 // Overloads the arch, and returns the last screen. A second into the warning, the terminal blocks
 // for this long, just as a key is pressed.
 fn screen_after_blocking(time: Duration) -> Text {
-  Stdin.after(1s, overload)
+  Stdin.after(1s, "\r{overload}")
   Stdin.after(2020ms, "s")
   Stdin.after(2030ms + time, "q")
   from = Clock.monotonic() + 2020ms
@@ -154,9 +152,9 @@ fn resize_after(time: Duration, columns: Int, rows: Int) {
 
 test "shrinking the terminal holds the warning, whatever is typed meanwhile" {
   run_as_written()
-  Stdin.after(1s, overload)
+  Stdin.after(1s, "\r{overload}")
   resize_after(2025ms, 60, 20)
-  Stdin.after(3s, overload + "ss")
+  Stdin.after(3s, "\r{overload}ss")
   resize_after(10s, 80, 24)
   Stdin.after(20s, "q")
   expect main() == 0

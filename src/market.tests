@@ -1,5 +1,6 @@
 import ./ballast { Move }
 import ./game { Ending, Game }
+import ./helpers { overload_moves }
 
 fn wait(edit current: Game, ticks: Int) {
   for _ in 0..ticks { current.tick() }
@@ -51,9 +52,6 @@ fn play(edit current: Game, moves: [Move]) {
   for move in moves { current.play(move) }
 }
 
-// Parks the full cart on the left haunch, which is more than the bare arch can take.
-const overload: List<Move> = [:left, :left, :left, :left, :left, :lift, :right, :right]
-
 // Day 3, begun after this many ticks, as its last two wagons set out. They take 450 to get across.
 fn all_sent(delay: Int) -> Game {
   var current = Game.new(1, 3)
@@ -77,7 +75,7 @@ test "a wagon that gets across just at sundown wins the day, and one that's a ti
 test "a day isn't won while the line is outside, even at sundown" {
   var current = all_sent(300)
   wait(edit current, 449)
-  play(edit current, overload)
+  play(edit current, overload_moves)
   wait(edit current, 1000)
   expect current.traffic.score == 39 and current.ending() == :sundown
 }
@@ -86,7 +84,7 @@ test "a fall just at sundown is a fall, and one that's due a tick later never co
   (start, ending) = each((1139, Ending.fallen), (1140, Ending.sundown))
   var current = Game.new(1, 1)
   wait(edit current, start)
-  play(edit current, overload)
+  play(edit current, overload_moves)
   wait(edit current, 1000)
   expect current.ending() == ending and current.time() == 60s
 }
@@ -95,7 +93,7 @@ test "nothing changes after a win" {
   var current = all_sent(0)
   wait(edit current, 450)
   won = copy current
-  play(edit current, overload)
+  play(edit current, overload_moves)
   wait(edit current, 1000)
   expect current.ending() == :won and current.ballast == won.ballast and current.ticks == 690
 }

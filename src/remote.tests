@@ -3,20 +3,17 @@ import sim
 import tasks
 import extra/tui
 import server/scenarios { HostProcess }
-import ./helpers
+import ./helpers { overload }
 import ./main
 import ./remote/connection { Remote, answer, question, stalled, step }
 import ./remote/events {
   Event, FastLatency, Latency, Outages, ShortLatency, undergo, undergo_outages,
 }
 
-// Parks the full cart on the left haunch, which is more than the bare arch can take.
-const overload = "\raaaaawdd"
-
 test "a frozen connection doesn't use up the warning" with scenarios {
   scenarios.run(main.main, autostart: false, () => {
     var player = Remote.new()
-    player.program.type_text(overload)
+    player.program.type_text("\r{overload}")
     player.freeze(10s)
     player.watch(step)
     expect player.screen.contains(stalled)
@@ -55,7 +52,7 @@ test "the whole warning is seen, however slow the connection is and whenever it 
   set_time_limit(120s)
   scenarios.run(main.main, autostart: false, () => {
     var player = Remote.new(step * Int(latency))
-    player.program.type_text(overload)
+    player.program.type_text("\r{overload}")
     undergo_outages(edit player, outages)
     player.check_collapse(4s + player.latency * 10, may_pause: true)
   })
@@ -71,7 +68,7 @@ test "a freeze costs at most half a second of the warning, whatever is done mean
   set_time_limit(120s)
   scenarios.run(main.main, autostart: false, () => {
     var player = Remote.new()
-    player.program.type_text(overload)
+    player.program.type_text("\r{overload}")
     player.watch(step * (seen + 2))
     before = player.tenths_left()
     for (event, after) in meanwhile {
@@ -106,7 +103,7 @@ test "a round trip of under half a second doesn't slow the warning once it has b
     with scenarios {
   scenarios.run(main.main, autostart: false, () => {
     var player = Remote.new(each(0s, 100ms, 450ms))
-    player.program.type_text(overload)
+    player.program.type_text("\r{overload}")
     player.check_collapse(5s)
     expect player.time_warned <= 3100ms + player.latency
   })
@@ -116,7 +113,7 @@ test "dropping and lifting a bag doesn't stop the countdown" with scenarios {
   scenarios.run(main.main, autostart: false, () => {
     (latency, keys_a_second) = each((150ms, 8), (40ms, 30))
     var player = Remote.new(latency)
-    player.program.type_text(overload)
+    player.program.type_text("\r{overload}")
     player.keep_pressing(["\x1b[B", "\x1b[A"], 1s / keys_a_second)
     player.check_collapse(5s)
     expect 3s <= player.time_warned <= 3500ms
@@ -151,7 +148,7 @@ fn time_to_fall(
 ) -> Duration {
   Random.below.answer_next(1)
   var player = Remote.new(step * latency)
-  player.program.type_text(if is_overloaded { overload } else { "\raaaaa" })
+  player.program.type_text(if is_overloaded { "\r{overload}" } else { "\raaaaa" })
   if not fidgets.is_empty() {
     player.keep_pressing(fidgets.map(fidget => "{fidget.key}"), gap)
   }
@@ -200,7 +197,7 @@ test "the warning lasts three seconds of play, however pauses cut them up" (spel
   scenarios.run(main.main, autostart: false, () => {
     sim.set_max_delay(0ms)
     program = Remote.new(is_silent: true).program  // So it never waits for an answer.
-    program.type_text(overload)
+    program.type_text("\r{overload}")
 
     // The first tick isn't part of the warning.
     var left = 3050ms - 5ms, count = 0
@@ -228,7 +225,7 @@ test "the warning lasts three seconds of play, however pauses cut them up" (spel
 test "driving the line in and out doesn't stop the game" with scenarios {
   scenarios.run(main.main, autostart: false, () => {
     var player = Remote.new(each(150ms, 600ms, 1500ms))
-    player.program.type_text(overload)
+    player.program.type_text("\r{overload}")
     player.keep_pressing(["aa", "dd"], 60ms)
     player.check_supports_fall(4s + player.latency * 4)
   })
@@ -241,7 +238,7 @@ test "after a lost answer, the warning runs to its end with one Enter at most" w
     player.watch(1s)
     player.answers_to_lose = 1
     player.watch(1s)
-    player.program.type_text("aaaaawdd")
+    player.program.type_text(overload)
     player.watch(2500ms)
     expect player.screen.contains(stalled) or not player.screen.contains("Collapse in 3.0 s")
     player.program.type_text("\r")
@@ -301,7 +298,7 @@ test "one Enter mends a lost answer, even if it's pressed before the pause is on
     with scenarios {
   scenarios.run(main.main, autostart: false, () => {
     var player = Remote.new(1740ms)
-    player.program.type_text(overload)
+    player.program.type_text("\r{overload}")
     player.answers_to_lose = 1
     player.watch(2710ms)
     player.program.type_text("\r")
@@ -313,7 +310,7 @@ test "one Enter mends a lost answer, even if it's pressed before the pause is on
 test "one Enter carries on even if a few more answers are lost after it" with scenarios {
   scenarios.run(main.main, autostart: false, () => {
     var player = Remote.new()
-    player.program.type_text(overload)
+    player.program.type_text("\r{overload}")
     player.watch(500ms)
     player.is_silent = true
     player.watch(3s)
@@ -329,7 +326,7 @@ test "one Enter carries on even if a few more answers are lost after it" with sc
 test "a roll call that wasn't needed doesn't go on slowing the game" with scenarios {
   scenarios.run(main.main, autostart: false, () => {
     var player = Remote.new(1500ms)
-    player.program.type_text(overload)
+    player.program.type_text("\r{overload}")
     player.watch(step)
     player.freeze(600ms)
     player.watch(1460ms)
@@ -342,7 +339,7 @@ test "a roll call that wasn't needed doesn't go on slowing the game" with scenar
 test "a long freeze pauses the game until Enter, and so does the next" with scenarios {
   scenarios.run(main.main, autostart: false, () => {
     var player = Remote.new()
-    player.program.type_text(overload)
+    player.program.type_text("\r{overload}")
     for left in ["2.0", "1.0"] {
       player.watch(500ms)
       player.freeze(5s)
@@ -366,7 +363,7 @@ test "play goes on by itself after a short freeze, or over a slow connection" wi
   scenarios.run(main.main, autostart: false, () => {
     (latency, frozen) = each((0s, 1s), (600ms, 0s), (1900ms, 0s))
     var player = Remote.new(latency)
-    player.program.type_text(overload)
+    player.program.type_text("\r{overload}")
     player.watch(500ms)
     player.freeze(frozen)
     player.check_collapse(4s + latency * 7)
@@ -402,7 +399,7 @@ test "whatever befalls the answers, play pauses after two seconds, and one Enter
   scenarios.run(main.main, autostart: false, () => {
     var player = Remote.new(step * latency)
     var onlooker = Onlooker { pane: tui.Pane.new(80, 24, 0), changed: Clock.monotonic() }
-    player.program.type_text(overload)
+    player.program.type_text("\r{overload}")
     for (after, event) in history {
       for _ in 0..after {
         player.watch(step)
@@ -452,7 +449,7 @@ test "once the terminal answers again, one Enter carries on, however many came b
   set_time_limit(120s)
   scenarios.run(main.main, autostart: false, () => {
     var player = Remote.new(step * latency)
-    player.program.type_text(overload)
+    player.program.type_text("\r{overload}")
     player.watch(step * Int(seen / 2))
     if are_answers_lost { player.is_silent = true }
     for press in 0..presses + 3 {
@@ -472,7 +469,7 @@ test "once the terminal answers again, one Enter carries on, however many came b
 test "the game carries on after a resize if the terminal's answers were lost" with scenarios {
   scenarios.run(main.main, autostart: false, () => {
     var player = Remote.new()
-    player.program.type_text(overload)
+    player.program.type_text("\r{overload}")
     player.freeze(2s)
     player.sent = player.program.terminal_output().size
     player.program.resize(80, 24)
@@ -483,7 +480,7 @@ test "the game carries on after a resize if the terminal's answers were lost" wi
 test "resizing a frozen window doesn't use up the warning" with scenarios {
   scenarios.run(main.main, autostart: false, () => {
     var player = Remote.new()
-    player.program.type_text(overload)
+    player.program.type_text("\r{overload}")
     player.watch(500ms)
     for _ in 0..10 {
       player.freeze(1s)
@@ -575,7 +572,7 @@ test "the whole warning is seen over a narrow connection, whatever is done befor
 test "Enter before the pause neither puts it off nor lets the warning run" with scenarios {
   scenarios.run(main.main, autostart: false, () => {
     var player = Remote.new()
-    player.program.type_text(overload)
+    player.program.type_text("\r{overload}")
     player.freeze(1s)
     player.program.type_text("\r")
     player.freeze(1100ms)
@@ -587,7 +584,7 @@ test "Enter before the pause neither puts it off nor lets the warning run" with 
 test "Enter at a screen that's still frozen lets no time run, and it pauses again" with scenarios {
   scenarios.run(main.main, autostart: false, () => {
     var player = Remote.new()
-    player.program.type_text(overload)
+    player.program.type_text("\r{overload}")
     player.freeze(5s)
     player.program.type_text("\r")
     player.freeze(5s)
@@ -637,7 +634,7 @@ fn Remote.suspend_and_resume(edit self) {
 test "after Ctrl-Z, a game that was in play comes back paused, as it was left" with scenarios {
   scenarios.run(main.main, autostart: false, () => {
     var player = Remote.new(300ms)
-    player.program.type_text(overload)
+    player.program.type_text("\r{overload}")
     player.watch(1300ms)
     player.suspend_and_resume()
     paused = player.screen
@@ -653,9 +650,9 @@ test "after Ctrl-Z, any other game comes back as it was" with scenarios {
   scenarios.run(main.main, autostart: false, () => {
     (keys, frozen, bottom_line) = each(
       ("", 0s, "Enter knocks out the supports"),
-      (overload + "p", 0s, "PAUSED    Enter or p"),
-      (overload, 5s, stalled),
-      (overload, 0s, "Enter builds a new arch"),
+      ("\r{overload}p", 0s, "PAUSED    Enter or p"),
+      ("\r{overload}", 5s, stalled),
+      ("\r{overload}", 0s, "Enter builds a new arch"),
     )
 
     var player = Remote.new(300ms)
@@ -752,7 +749,7 @@ test "on a market day the whole warning is seen, and the gate keys don't hold it
     with scenarios {
   scenarios.run(main.main, autostart: false, () => {
     var player = Remote.new(each(0s, 150ms))
-    player.program.type_text("2" + overload)
+    player.program.type_text("2\r{overload}")
     player.keep_pressing(["z", "x"], 30ms)
     player.check_collapse(5s)
     expect player.time_warned <= 3100ms + player.latency
@@ -876,7 +873,7 @@ fn Remote.win_day_3(edit self, is_slower: Bool = false) {
   }
 
   if is_slower {
-    @program.type_text("aaaaawdd")
+    @program.type_text(overload)
     @watch(1500ms)
     @program.type_text("aa")
   }
@@ -957,7 +954,7 @@ test "the whole warning is seen while hurrying, over any connection and whenever
     var player = Remote.new(step * Int(latency))
 
     // Day 2's first wagon brings on a warning by itself.
-    player.program.type_text(if is_overloaded { "\rf" + overload } else { "2\rzf" })
+    player.program.type_text(if is_overloaded { "\rf\r{overload}" } else { "2\rzf" })
     undergo_outages(edit player, outages)
     player.check_collapse(11s + player.latency * 25, may_pause: true)
   })
@@ -966,7 +963,7 @@ test "the whole warning is seen while hurrying, over any connection and whenever
 test "pressing f neither holds up a warning nor cuts it short" with scenarios {
   scenarios.run(main.main, autostart: false, () => {
     var player = Remote.new(each(0s, 150ms))
-    player.program.type_text(overload)
+    player.program.type_text("\r{overload}")
     player.keep_pressing(["f"], each(30ms, 70ms))
     player.check_collapse(5s)
     expect player.time_warned <= 3100ms + player.latency

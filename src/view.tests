@@ -1,6 +1,6 @@
 import system { FakeDisk }
 import tasks
-import ./helpers { bests_path, env_with_home }
+import ./helpers { bests_path, env_with_home, overload }
 import ./screen_check
 import ./traffic { Side }
 
@@ -57,10 +57,9 @@ fn Rig.resize(edit self, size: (Int, Int)) -> Text {
   @screen()
 }
 
-// Parks the full cart on the left haunch, which is more than the bare arch can take.
 fn overloaded() -> Rig {
   var rig = Rig.new()
-  expect rig.press("\raaaaawdd").contains(alarm)
+  expect rig.press("\r{overload}").contains(alarm)
   rig
 }
 
@@ -98,7 +97,7 @@ test "other keys do nothing" {
 test "the supports fall away on the screen, and so does the arch" {
   var rig = Rig.new()
   expect rig.screen().contains("+")
-  _ = rig.press("\raaaaawdd")
+  _ = rig.press("\r{overload}")
   expect not rig.wait(30).contains("+")
 
   // The crown is in the upper half of the screen, and the rubble ends up in the lower.
@@ -180,7 +179,7 @@ test "it pauses even if the window is large again before the next tick" {
 
 test "keys don't start or play a game in a window that's too small" {
   var rig = Rig.new((60, 20))
-  _ = rig.press("\raaaaawddss")
+  _ = rig.press("\r{overload}ss")
   expect rig.resize((80, 24)).contains("Enter knocks out the supports")
   expect rig.app.game.ballast == App.new(1).game.ballast
 }
@@ -235,7 +234,7 @@ test "a worse game leaves the best score alone" {
   var rig = Rig.new()
   best = rig.play_out("")
   _ = rig.press("\r")
-  expect rig.play_out("aaaaawdd") < best
+  expect rig.play_out(overload) < best
   expect rig.screen().contains("Carried across: 0 t") and rig.screen().contains("Best: {best} t")
   expect rig.screen().contains("You carried 0 tonnes")
   expect rig.press("\r").contains("Best: {best} t")
@@ -251,7 +250,7 @@ test "each new arch gets different traffic" {
 }
 
 // The smallest window for each zoom, and some with room to spare.
-const windows: List<(Int, Int)> = [(80, 24), (159, 50), (160, 45), (171, 65), (240, 66)]
+const windows: List<(Int, Int)> = [(80, 24), (159, 50), (160, 45), (171, 65), (240, 66), (320, 87)]
 
 fn Rig.check_line(edit self, size: (Int, Int), look: Look) {
   @session.resize(size)
@@ -434,7 +433,7 @@ test "a day is won as the last wagon gets across, and Enter sets up the next" {
 
 test "a day isn't won until the line is inside" {
   var rig = Rig.new()
-  shown = rig.play(day_3 + [(34s, "aaaaawdd"), (34_500ms, "")])
+  shown = rig.play(day_3 + [(34s, overload), (34_500ms, "")])
   expect shown.contains("Carried across: 39 of 39 t") and shown.contains(alarm)
   match each(35_500ms, 35_550ms, none) {
     some(time) => {
@@ -472,7 +471,7 @@ test "a digit sets up its game before the start, in a pause and after an ending"
   _ = rig.press(each("", "2"))
   match each(Phase.ready, Phase.paused, Phase.over) {
     :paused => _ = rig.press("\rzsp")
-    :over => _ = rig.play_out("aaaaawdd")
+    :over => _ = rig.play_out(overload)
     else => {}
   }
 
@@ -505,7 +504,7 @@ test "an endless game that's abandoned counts for nothing" {
 
 test "sundown ends a warning, and leaves the line as it was" {
   var rig = Rig.new()
-  expect rig.play([(0s, "1\r"), (58s, "aaaaawdd"), (59_950ms, "")]).contains(alarm)
+  expect rig.play([(0s, "1\r"), (58s, overload), (59_950ms, "")]).contains(alarm)
   _ = rig.press("")
   for _ in 0..70 {
     shown = rig.wait(1)
@@ -586,7 +585,7 @@ test "the endless best is saved as the arch falls, and a day that's lost saves n
 
 test "a win is saved even if the keys that follow it come in the same read" {
   var rig = Rig.new()
-  _ = rig.play(day_3 + [(34s, "aaaaawdd"), (35_500ms, "aa" + each("q", "\r", "1\r"))])
+  _ = rig.play(day_3 + [(34s, overload), (35_500ms, "aa" + each("q", "\r", "1\r"))])
   expect bests_file.load().bests.time(3) == 355
 }
 
@@ -596,7 +595,7 @@ test "a best that couldn't be saved is kept, and is saved at a later ending" {
   expect rig.win_day_3(0s).contains("Your best wasn't saved")
   expect rig.press("0").contains("Your best wasn't saved") and rig.screen().contains("34.5 s")
   Fs.free_bytes = 1_000_000
-  _ = rig.play_out("aaaaawdd")
+  _ = rig.play_out(overload)
   expect not rig.screen().contains("wasn't saved") and bests_file.load().bests.time(3) == 345
 }
 
@@ -700,7 +699,7 @@ test "the endless game's first wagon reaches the bridge four times as soon" {
 
 test "f does nothing after an ending, and a win by a move ends hurrying" {
   var rig = Rig.new()
-  won = rig.play(day_3 + [(34s, "faaaaawdd"), (35_500ms, "aa")])
+  won = rig.play(day_3 + [(34s, "f{overload}"), (35_500ms, "aa")])
   expect won.contains("You won") and not won.contains(hurry) and not won.contains(held)
   expect rig.press(each("", "f")) == won
   _ = rig.press("\r\r")
@@ -709,7 +708,7 @@ test "f does nothing after an ending, and a win by a move ends hurrying" {
 
 test "a warning holds hurrying up for its three seconds, and says so" {
   var rig = Rig.new()
-  _ = rig.press(each("\rfaaaaawdd", "\raaaaawddf"))
+  _ = rig.press(each("\rf{overload}", "\r{overload}f"))
   for _ in 0..60 {
     shown = rig.wait(1)
     expect shown.contains(alarm) and shown.contains(held) and not shown.contains(hurry)
@@ -721,7 +720,7 @@ test "a warning holds hurrying up for its three seconds, and says so" {
 
 test "hurrying goes on after a warning, unless f turned it off meanwhile" {
   var rig = Rig.new()
-  _ = rig.press("1\rfaaaaawdd")
+  _ = rig.press("1\rf{overload}")
   _ = rig.wait(20)
   if each(true, false) {
     expect rig.press("aa").contains(hurry)
@@ -746,7 +745,7 @@ test "during play, the bottom line names f with the other keys" {
 test "the sign for hurrying covers only the river" {
   (size, look) = (each(windows), each(Look.all))
   var rig = Rig.new(size)
-  (keys, sign) = each(("\r", hurry), ("5\rzx", hurry), ("5\rzxaaaaawdd", held))
+  (keys, sign) = each(("\r", hurry), ("5\rzx", hurry), ("5\rzx{overload}", held))
   _ = rig.press(keys)
   before = rig.screen(look).lines().map(row => "{row}")
   _ = rig.press("f")
@@ -771,7 +770,7 @@ table Press | keys: Str {
   enter     | "\r"
   day       | "3"
   gates     | "zx"
-  overload  | "aaaaawdd"
+  strain    | overload
   back      | "aa"
 }
 
