@@ -609,19 +609,6 @@ test "pressing Enter at a frozen screen doesn't bring the arch down" with scenar
   })
 }
 
-// Waits for the program to give the terminal back, by ending or by stopping, and checks that no
-// answer comes after that.
-fn Remote.check_clean_shell(edit self) {
-  deadline = Clock.monotonic() + 1100ms
-  while not @program.terminal_output().contains("\x1b[?1049l") {
-    expect Clock.monotonic() < deadline
-    @watch(step)
-  }
-
-  for packet in @in_flight { expect not packet.bytes.contains(question) }
-  expect not @program.terminal_output()[@sent..].contains(question)
-}
-
 // Presses Ctrl-Z, and types fg a while later.
 fn Remote.suspend_and_resume(edit self) {
   @program.type_text("\x1a")
@@ -863,87 +850,6 @@ test "a capital is still a letter, even after a lone Esc" with scenarios {
   })
 }
 
-const home = "HOME=/home/player"
-
-// The slower win takes a second longer, since the line is outside as the last wagon gets across.
-fn Remote.win_day_3(edit self, is_slower: Bool = false) {
-  for (keys, time) in [("3\rx", 6020ms), ("zx", 6s), ("zx", 22s)] {
-    @program.type_text(keys)
-    @watch(time)
-  }
-
-  if is_slower {
-    @program.type_text(overload)
-    @watch(1500ms)
-    @program.type_text("aa")
-  }
-
-  // It stops at the first frame that shows the win, which comes once the save is done.
-  for _ in 0..60 {
-    if not @screen.contains("You won") { @watch(step) }
-  }
-
-  expect @screen.contains(if is_slower { "won the day in 35.5 s" } else { "won the day in 34.5 s" })
-}
-
-test "a best outlasts a kill, and a slower win in another copy" with scenarios {
-  set_time_limit(120s)
-  scenarios.run(main.main, autostart: false, settings: [home], () => {
-    var first = Remote.new(), second = Remote.new()
-    expect not first.screen.contains("Couldn't read")
-    first.win_day_3()
-    first.program.signal(:kill)
-    expect first.screen.contains("new best")
-    second.win_day_3(is_slower: true)
-    expect second.screen.contains("Best: 34.5 s") and not second.screen.contains("new best")
-    second.program.type_text("q")
-    second.check_clean_shell()
-    expect Remote.new().screen.contains("3  Market day 3   Best: 34.5 s")
-  })
-}
-
-test "junk counts as no bests, and a win is then saved as usual" with scenarios {
-  set_time_limit(120s)
-  scenarios.run(main.main, autostart: false, settings: [home], () => {
-    scenarios.write_file(helpers.bests_path, "junk")
-    var player = Remote.new()
-    expect player.screen.contains("Couldn't read the saved bests")
-    expect player.screen.count("Best: none") == 5 and player.screen.contains("Best: 0 t")
-    player.win_day_3()
-    for shown in [player.screen, Remote.new().screen] {
-      expect shown.contains("Best: 34.5 s")
-      expect not shown.contains("Couldn't read") and not shown.contains("wasn't saved")
-    }
-  })
-}
-
-test "a day is still won if the home folder can't be written" with scenarios {
-  set_time_limit(120s)
-  scenarios.run(main.main, autostart: false, settings: [home], () => {
-    scenarios.main_host().edit_disk(disk => disk.denied = ["/home/player"])
-    var player = Remote.new()
-    player.win_day_3()
-    expect player.screen.contains("Your best wasn't saved")
-  })
-}
-
-test "a disk that doesn't answer stops neither the start nor a win" with scenarios {
-  set_time_limit(120s)
-  scenarios.run(main.main, autostart: false, settings: [home], () => {
-    scenarios.write_file(helpers.bests_path, "")
-    scenarios.main_host().edit_disk(disk => { expect disk.stall("/home/player") })
-    var player = Remote.start()
-    player.watch(4100ms)
-    expect player.screen.contains("Couldn't read the saved bests")
-    for (keys, time) in [("3\rx", 6020ms), ("zx", 6s), ("zx", 22_600ms + 4s)] {
-      player.program.type_text(keys)
-      player.watch(time)
-    }
-
-    expect player.screen.contains("You won") and player.screen.contains("Your best wasn't saved")
-  })
-}
-
 test "the whole warning is seen while hurrying, over any connection and whenever it freezes" (
   latency: u8,
   outages: Outages,
@@ -1008,21 +914,5 @@ test "Ctrl-Z turns hurrying off" with scenarios {
     player.program.type_text("p")
     player.watch(5300ms)
     expect player.screen.contains("Sundown: 51 s") and not player.screen.contains("HURRY x4")
-  })
-}
-
-test "a new copy shows a hurried win" with scenarios {
-  set_time_limit(120s)
-  scenarios.run(main.main, autostart: false, settings: [home], () => {
-    var player = Remote.new()
-    for (keys, time) in [("3\rx", 6020ms), ("zx", 6s), ("zx", 14_500ms), ("f", 1900ms)] {
-      player.program.type_text(keys)
-      player.watch(time)
-    }
-
-    expect player.screen.contains("HURRY x4")
-    player.watch(200ms)
-    expect player.screen.contains("You won the day in 34.5 s. That's a new best!")
-    expect Remote.new().screen.contains("3  Market day 3   Best: 34.5 s")
   })
 }

@@ -98,3 +98,16 @@ pub fn Remote.watch(edit self, time: Duration) {
 pub fn Remote.keep_pressing(edit self, take keys: List<Text>, gap: Duration) {
   @typing = Typing { keys, gap, due: Clock.monotonic() + gap }
 }
+
+// Waits for the program to give the terminal back, by ending or by stopping, and checks that no
+// answer comes after that.
+pub fn Remote.check_clean_shell(edit self) {
+  deadline = Clock.monotonic() + 1100ms
+  while not @program.terminal_output().contains("\x1b[?1049l") {
+    expect Clock.monotonic() < deadline
+    @watch(step)
+  }
+
+  for packet in @in_flight { expect not packet.bytes.contains(question) }
+  expect not @program.terminal_output()[@sent..].contains(question)
+}
