@@ -6,9 +6,7 @@ import server/scenarios { HostProcess }
 import ./helpers { overload }
 import ./main
 import ./remote/connection { Remote, question, stalled, step }
-import ./remote/events {
-  Event, FastLatency, Latency, Outages, ShortLatency, undergo, undergo_outages,
-}
+import ./remote/events { Event, FastLatency, Latency, Outages, undergo, undergo_outages }
 
 test "a frozen connection doesn't use up the warning" with scenarios {
   scenarios.run(main.main, autostart: false, () => {
@@ -23,26 +21,6 @@ test "a frozen connection doesn't use up the warning" with scenarios {
     player.watch(300ms)
     expect player.screen.contains("The arch has fallen")
   })
-}
-
-// Checks that the arch falls within this time, and only after a warning that was on the screen for
-// three seconds, to within a tick. If it may pause, the player carries on when they see that.
-fn Remote.check_collapse(edit self, limit: Duration, may_pause: Bool = false) {
-  var deadline = Clock.monotonic() + limit, has_pressed = false
-  while not @screen.contains("The arch has fallen") {
-    expect Clock.monotonic() < deadline
-    is_paused = @screen.contains(stalled)
-    expect may_pause or not is_paused
-    if is_paused and not has_pressed {
-      @program.type_text("\r")
-      deadline += @latency  // The game was paused for as long as that took to reach the screen.
-    }
-
-    has_pressed = is_paused
-    @watch(step)
-  }
-
-  expect @time_warned >= 3s - 50ms
 }
 
 test "the whole warning is seen, however slow the connection is and whenever it freezes" (
@@ -606,110 +584,6 @@ test "pressing Enter at a frozen screen doesn't bring the arch down" with scenar
     player.watch(100ms)
     expect player.screen.contains("Day 2  Sundown: 55 s") and player.time_warned == 0s
     player.check_collapse(5s, may_pause: true)
-  })
-}
-
-// Presses Ctrl-Z, and types fg a while later.
-fn Remote.suspend_and_resume(edit self) {
-  @program.type_text("\x1a")
-  @check_clean_shell()
-  @watch(2s)
-  @program.signal(:cont)
-  @watch(@latency + 100ms)
-}
-
-test "after Ctrl-Z, a game that was in play comes back paused, as it was left" with scenarios {
-  scenarios.run(main.main, autostart: false, () => {
-    var player = Remote.new(300ms)
-    player.program.type_text("\r{overload}")
-    player.watch(1300ms)
-    player.suspend_and_resume()
-    paused = player.screen
-    expect paused.contains("PAUSED    Enter or p") and paused.contains("Collapse in 1.9 s")
-    player.watch(5s)
-    expect player.screen == paused
-    player.program.type_text("p")
-    player.check_collapse(2500ms)
-  })
-}
-
-test "after Ctrl-Z, any other game comes back as it was" with scenarios {
-  scenarios.run(main.main, autostart: false, () => {
-    (keys, frozen, bottom_line) = each(
-      ("", 0s, "Enter knocks out the supports"),
-      ("\r{overload}p", 0s, "PAUSED    Enter or p"),
-      ("\r{overload}", 5s, stalled),
-      ("\r{overload}", 0s, "Enter builds a new arch"),
-    )
-
-    var player = Remote.new(300ms)
-    player.program.type_text(keys)
-    player.freeze(frozen)
-    player.watch(5s)
-    expect player.screen.contains(bottom_line)
-    player.suspend_and_resume()
-    expect player.screen.contains(bottom_line)
-  })
-}
-
-test "answers that were given up on, but come after all, aren't left over for the shell"
-    with scenarios {
-  scenarios.run(main.main, autostart: false, () => {
-    var player = Remote.new(300ms)
-    player.program.type_text("\r")
-    player.watch(1s)
-    player.freeze(5s)
-    player.program.type_text("\r")
-    player.watch(each(0s, 100ms, 1s))
-    player.program.type_text("q")
-    player.check_clean_shell()
-  })
-}
-
-test "no answer is left over for the shell after a resize" with scenarios {
-  scenarios.run(main.main, autostart: false, () => {
-    var player = Remote.new(300ms)
-    player.program.type_text("\r")
-    player.watch(1s)
-    player.program.resize(80, 24)
-    player.watch(500ms)
-    player.program.type_text("q")
-    player.check_clean_shell()
-  })
-}
-
-type EventInPlay = Event where it is :resize | :freeze(_) | :enter | :drive
-type EventsInPlay = List<(EventInPlay, u8)> where 1 <= it.size <= 4
-
-test "no answer is left over for the shell, whatever came before" (
-  latency: ShortLatency,
-  history: EventsInPlay,
-  is_suspended: Bool,
-) with scenarios {
-  set_time_limit(120s)
-  scenarios.run(main.main, autostart: false, () => {
-    var player = Remote.new(step * latency)
-    player.program.type_text("\r")
-    for (event, before) in history {
-      player.watch(step * Int(before))
-      undergo(edit player, event)
-    }
-
-    player.watch(step)
-    player.program.type_text(if is_suspended { "\x1a" } else { "q" })
-    player.check_clean_shell()
-  })
-}
-
-test "no answer is left over for the shell, however the game is left" with scenarios {
-  scenarios.run(main.main, autostart: false, () => {
-    var player = Remote.new(300ms)
-    player.program.type_text("\r")
-    player.watch(1s)
-    way = each("q", "\x03", "\x1a", none)
-    if way is some(key) { player.program.type_text(key) } else { player.program.signal(:term) }
-    player.check_clean_shell()
-    expect (player.program.wait_for_exit(step) is none) == (way == "\x1a")
   })
 }
 

@@ -111,3 +111,32 @@ pub fn Remote.check_clean_shell(edit self) {
   for packet in @in_flight { expect not packet.bytes.contains(question) }
   expect not @program.terminal_output()[@sent..].contains(question)
 }
+
+// Presses Ctrl-Z, and types fg a while later.
+pub fn Remote.suspend_and_resume(edit self) {
+  @program.type_text("\x1a")
+  @check_clean_shell()
+  @watch(2s)
+  @program.signal(:cont)
+  @watch(@latency + 100ms)
+}
+
+// Checks that the arch falls within this time, and only after a warning that was on the screen for
+// three seconds, to within a tick. If it may pause, the player carries on when they see that.
+pub fn Remote.check_collapse(edit self, limit: Duration, may_pause: Bool = false) {
+  var deadline = Clock.monotonic() + limit, has_pressed = false
+  while not @screen.contains("The arch has fallen") {
+    expect Clock.monotonic() < deadline
+    is_paused = @screen.contains(stalled)
+    expect may_pause or not is_paused
+    if is_paused and not has_pressed {
+      @program.type_text("\r")
+      deadline += @latency  // The game was paused for as long as that took to reach the screen.
+    }
+
+    has_pressed = is_paused
+    @watch(step)
+  }
+
+  expect @time_warned >= 3s - 50ms
+}
