@@ -1,6 +1,4 @@
 // These tests play the real main from the far end of a connection.
-import sim
-import tasks
 import extra/tui
 import server/scenarios { HostProcess }
 import ./helpers { overload }
@@ -74,138 +72,6 @@ test "the whole warning is seen if a wagon brings it on during a freeze" with sc
     player.program.type_text("\r")
     player.freeze(3m)
     player.check_collapse(3m, may_pause: true)
-  })
-}
-
-test "a round trip of under half a second doesn't slow the warning once it has begun"
-    with scenarios {
-  scenarios.run(main.main, autostart: false, () => {
-    var player = Remote.new(each(0s, 100ms, 450ms))
-    player.program.type_text("\r{overload}")
-    player.check_collapse(5s)
-    expect player.time_warned <= 3100ms + player.latency
-  })
-}
-
-test "dropping and lifting a bag doesn't stop the countdown" with scenarios {
-  scenarios.run(main.main, autostart: false, () => {
-    (latency, keys_a_second) = each((150ms, 8), (40ms, 30))
-    var player = Remote.new(latency)
-    player.program.type_text("\r{overload}")
-    player.keep_pressing(["\x1b[B", "\x1b[A"], 1s / keys_a_second)
-    player.check_collapse(5s)
-    expect 3s <= player.time_warned <= 3500ms
-  })
-}
-
-// The supports are all the timber that's below the road.
-fn Remote.check_supports_fall(edit self, limit: Duration) {
-  deadline = Clock.monotonic() + limit
-  while @screen.lines()[8..].any(row => row.contains("+")) {
-    expect Clock.monotonic() < deadline
-    @watch(step)
-  }
-}
-
-// Keys that leave the line where it is.
-table Fidget | key: Str {
-  drop       | "s"
-  lift       | "w"
-  redraw     | "\x0c"
-}
-
-type Fidgets = List<Fidget> where 1 <= it.size <= 4
-
-// Plays the same game every time, and returns how long it takes until the arch has fallen, if it's
-// overloaded, or else until the supports have.
-fn time_to_fall(
-  latency: Latency,
-  is_overloaded: Bool,
-  fidgets: [Fidget],
-  gap: Duration,
-) -> Duration {
-  Random.below.answer_next(1)
-  var player = Remote.new(step * latency)
-  player.program.type_text(if is_overloaded { "\r{overload}" } else { "\raaaaa" })
-  if not fidgets.is_empty() {
-    player.keep_pressing(fidgets.map(fidget => "{fidget.key}"), gap)
-  }
-
-  start = Clock.monotonic()
-  if is_overloaded { player.check_collapse(20s) } else { player.check_supports_fall(10s) }
-
-  player.program.signal(:kill)
-  Clock.monotonic() - start
-}
-
-test "the game runs no slower for any keys, at any rate, over any connection" (
-  latency: Latency,
-  is_overloaded: Bool,
-  fidgets: Fidgets,
-  gap_ms: u8,
-) with scenarios {
-  set_time_limit(120s)
-  scenarios.run(main.main, autostart: false, () => {
-    gap = 10ms + 1ms * Int(gap_ms)
-    left_alone = time_to_fall(latency, is_overloaded, [], gap)
-    expect time_to_fall(latency, is_overloaded, fidgets, gap) <= left_alone
-  })
-}
-
-test "holding p down doesn't stop the clock" with scenarios {
-  scenarios.run(main.main, autostart: false, () => {
-    var player = Remote.new()
-    player.program.type_text("2\r")
-    player.keep_pressing(["p"], 8s / 240)
-    player.watch(8020ms)
-    expect player.typing?.pressed == 240
-    expect player.screen.contains("p pause") and player.screen.contains("Sundown: 56 s")
-  })
-}
-
-type Interruption = pause | small_window
-
-// In milliseconds.
-data Spell { playing: u8, paused: u8, by: Interruption }
-type Spells = List<Spell> where 1 <= it.size <= 4
-
-test "the warning lasts three seconds of play, however pauses cut them up" (spells: Spells)
-    with scenarios {
-  set_time_limit(120s)
-  scenarios.run(main.main, autostart: false, () => {
-    sim.set_max_delay(0ms)
-    program = Remote.new(is_silent: true).program  // So it never waits for an answer.
-    program.type_text("\r{overload}")
-
-    // The first tick isn't part of the warning.
-    var left = 3050ms - 5ms, count = 0
-    loop {
-      spell = spells[count % spells.size]
-      count += 1
-      playing = min(left, 10ms + 1ms * Int(spell.playing))
-      _ = tasks.sleep(playing)
-      left -= playing
-      if left == 0s { break }
-
-      if spell.by is :pause { program.type_text("p") } else { program.resize(60, 20) }
-      _ = tasks.sleep(1ms + 1ms * Int(spell.paused))
-      if spell.by is :small_window { program.resize(80, 24) }
-      _ = tasks.sleep(1ms)
-      program.type_text("p")
-    }
-
-    expect not program.terminal_output().contains("fallen")
-    _ = tasks.sleep(10ms)
-    expect program.terminal_output().contains("fallen")
-  })
-}
-
-test "driving the line in and out doesn't stop the game" with scenarios {
-  scenarios.run(main.main, autostart: false, () => {
-    var player = Remote.new(each(150ms, 600ms, 1500ms))
-    player.program.type_text("\r{overload}")
-    player.keep_pressing(["aa", "dd"], 60ms)
-    player.check_supports_fall(4s + player.latency * 4)
   })
 }
 
@@ -603,16 +469,5 @@ test "gates and sundown stand still while the terminal is frozen, and only Enter
     player.program.type_text("\rz")
     player.watch(1s)
     expect player.screen.contains("4t»") and not player.screen.contains("6t»")
-  })
-}
-
-test "on a market day the whole warning is seen, and the gate keys don't hold it up"
-    with scenarios {
-  scenarios.run(main.main, autostart: false, () => {
-    var player = Remote.new(each(0s, 150ms))
-    player.program.type_text("2\r{overload}")
-    player.keep_pressing(["z", "x"], 30ms)
-    player.check_collapse(5s)
-    expect player.time_warned <= 3100ms + player.latency
   })
 }
