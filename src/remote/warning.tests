@@ -1,9 +1,63 @@
-// These tests play the real main from the far end of a connection.
+// The player sees the whole warning, however slow, narrow or frozen the connection is.
 import server/scenarios
-import ./helpers { overload }
-import ./main
-import ./remote/connection { Remote, stalled, step }
-import ./remote/events { Event, FastLatency, Latency, Outages, undergo, undergo_outages }
+import ../helpers { overload }
+import ../main
+import ./connection { Remote, stalled, step }
+import ./events { Event, FastLatency, Latency, Outages, undergo, undergo_outages }
+
+type FrozenScreenEvent = Event where it is :resize | :redraw | :drop | :pause | :enter | :suspend
+type FrozenScreenEvents = List<(FrozenScreenEvent, u8)> where 1 <= it.size <= 8
+
+type Losses = Int where 0 <= it <= 10
+
+// In kilobytes a second. A whole screen of characters is about three kilobytes.
+type Speed = Int where 4 <= it <= 40
+
+// Something that the player does over and over, at about thirty times a second.
+data Burst { event: RepeatedEvent, times: Times, is_in_pause: Bool, rest: u8 }
+type RepeatedEvent = Event where it is :resize | :redraw | :drop | :enter
+type Times = Int where 1 <= it <= 30
+type Bursts = List<Burst> where 1 <= it.size <= 4
+
+fn Remote.tenths_left(self) -> Int {
+  (_, some(rest)) = @screen.cut_text("Collapse in ") else panic("there's no warning")
+  rest[..3].replace(".", "").to_int() else panic("it has no time")
+}
+
+// Drags the window's edge back and forth by a column, at about thirty resizes a second.
+fn Remote.drag(edit self, resizes: Int) {
+  for i in 0..resizes {
+    @program.resize(@pane.columns - (resizes - 1 - i) % 2, @pane.rows)
+    @watch(30ms)
+  }
+}
+
+// Presses Enter, unless that would clear the ending away. A fall that's about to come goes first.
+fn Remote.carry_on(edit self) {
+  if @program.terminal_output().contains("Collapse in 0.0") { @watch(100ms) }
+  if not @program.terminal_output().contains("fallen") { @program.type_text("\r") }
+}
+
+fn Remote.act(edit self, burst: Burst) {
+  if burst.is_in_pause { @program.type_text("p") }
+  for i in 0..burst.times {
+    match burst.event {
+      :enter => @carry_on()
+      :drop if i % 2 == 1 => @program.type_text("w")  // It lifts the bag, to drop it again.
+      else => undergo(edit self, burst.event)
+    }
+
+    @watch(30ms)
+  }
+
+  // Play may always run half a second ahead of the screen.
+  if burst.is_in_pause {
+    @watch(500ms)
+    @carry_on()
+  }
+
+  @watch(step * Int(burst.rest))
+}
 
 test "a frozen connection doesn't use up the warning" with scenarios {
   scenarios.run(main.main, autostart: false, () => {
@@ -33,9 +87,6 @@ test "the whole warning is seen, however slow the connection is and whenever it 
   })
 }
 
-type FrozenScreenEvent = Event where it is :resize | :redraw | :drop | :pause | :enter | :suspend
-type FrozenScreenEvents = List<(FrozenScreenEvent, u8)> where 1 <= it.size <= 8
-
 test "a freeze costs at most half a second of the warning, whatever is done meanwhile" (
   seen: Latency,
   meanwhile: FrozenScreenEvents,
@@ -59,11 +110,6 @@ test "a freeze costs at most half a second of the warning, whatever is done mean
   })
 }
 
-fn Remote.tenths_left(self) -> Int {
-  (_, some(rest)) = @screen.cut_text("Collapse in ") else panic("there's no warning")
-  rest[..3].replace(".", "").to_int() else panic("it has no time")
-}
-
 test "the whole warning is seen if a wagon brings it on during a freeze" with scenarios {
   set_time_limit(120s)
   scenarios.run(main.main, autostart: false, () => {
@@ -73,8 +119,6 @@ test "the whole warning is seen if a wagon brings it on during a freeze" with sc
     player.check_collapse(3m, may_pause: true)
   })
 }
-
-type Losses = Int where 0 <= it <= 10
 
 test "the whole warning is seen through any freezes, whichever answers were lost before them" (
   latency: FastLatency,
@@ -109,14 +153,6 @@ test "resizing a frozen window doesn't use up the warning" with scenarios {
   })
 }
 
-// Drags the window's edge back and forth by a column, at about thirty resizes a second.
-fn Remote.drag(edit self, resizes: Int) {
-  for i in 0..resizes {
-    @program.resize(@pane.columns - (resizes - 1 - i) % 2, @pane.rows)
-    @watch(30ms)
-  }
-}
-
 test "resizing over a narrow connection doesn't use up the warning" with scenarios {
   set_time_limit(120s)
   scenarios.run(main.main, autostart: false, settings: ["TERM=xterm-256color"], () => {
@@ -131,42 +167,6 @@ test "resizing over a narrow connection doesn't use up the warning" with scenari
     player.drag(resizes)
     player.check_collapse(20s, may_pause: speed is not none)
   })
-}
-
-// Something that the player does over and over, at about thirty times a second.
-data Burst { event: RepeatedEvent, times: Times, is_in_pause: Bool, rest: u8 }
-type RepeatedEvent = Event where it is :resize | :redraw | :drop | :enter
-type Times = Int where 1 <= it <= 30
-type Bursts = List<Burst> where 1 <= it.size <= 4
-
-// In kilobytes a second. A whole screen of characters is about three kilobytes.
-type Speed = Int where 4 <= it <= 40
-
-// Presses Enter, unless that would clear the ending away. A fall that's about to come goes first.
-fn Remote.carry_on(edit self) {
-  if @program.terminal_output().contains("Collapse in 0.0") { @watch(100ms) }
-  if not @program.terminal_output().contains("fallen") { @program.type_text("\r") }
-}
-
-fn Remote.act(edit self, burst: Burst) {
-  if burst.is_in_pause { @program.type_text("p") }
-  for i in 0..burst.times {
-    match burst.event {
-      :enter => @carry_on()
-      :drop if i % 2 == 1 => @program.type_text("w")  // It lifts the bag, to drop it again.
-      else => undergo(edit self, burst.event)
-    }
-
-    @watch(30ms)
-  }
-
-  // Play may always run half a second ahead of the screen.
-  if burst.is_in_pause {
-    @watch(500ms)
-    @carry_on()
-  }
-
-  @watch(step * Int(burst.rest))
 }
 
 test "the whole warning is seen over a narrow connection, whatever is done before it or in it" (
