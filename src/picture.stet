@@ -51,6 +51,10 @@ pub type Look = pixels | glyphs
 pub const max_zoom = 4
 pub type Zoom = Int where 1 <= it <= max_zoom
 
+// Its color is the upper pixel's, and its background the lower's. Runs are cut from a whole row.
+const half_block = "▀"
+const half_blocks = half_block.repeat(width * max_zoom)
+
 type Label { x: Int, level: Int, text: Text }
 
 pub type Picture { inks: List<Ink>, labels: List<Label> = [] }
@@ -105,23 +109,33 @@ fn Picture.cell(self, column: Int, row: Int, zoom: Zoom) -> (Ink, Ink) {
 pub fn Picture.to_frame(self, look: Look, zoom: Zoom) -> Frame {
   var frame = Frame.new((width * zoom, rows * zoom))
   for row in 0..frame.rows {
-    for column in 0..frame.columns {
-      (upper, lower) = @cell(column, row, zoom)
-      match look {
-        :pixels => {
-          style = Style { color: :numbered(upper.shade), background: :numbered(lower.shade) }
-          frame.put(column, row, "▀", style)
-        }
-        :glyphs => {
-          ink = if Int(upper) > Int(lower) { upper } else { lower }
-          frame.put(column, row, ink.glyph, Style { color: ink.tint, bold: ink.is_line() })
-        }
-      }
+    // Cells that are alike share a `put`, since a development build checks every row at each one.
+    var start = 0
+    while start < frame.columns {
+      inks = @cell(start, row, zoom)
+      var end = start + zoom
+      while end < frame.columns and @cell(end, row, zoom) == inks { end += zoom }
+      put_cells(edit frame, start, row, end - start, inks, look)
+      start = end
     }
   }
 
   @put_labels(edit frame, look, zoom)
   frame
+}
+
+fn put_cells(edit frame: Frame, first: Int, row: Int, count: Size, inks: (Ink, Ink), look: Look) {
+  (upper, lower) = inks
+  match look {
+    :pixels => {
+      style = Style { color: :numbered(upper.shade), background: :numbered(lower.shade) }
+      frame.put(first, row, half_blocks[..count * half_block.size], style)
+    }
+    :glyphs => {
+      ink = if Int(upper) > Int(lower) { upper } else { lower }
+      frame.put(first, row, ink.glyph.repeat(count), Style { color: ink.tint, bold: ink.is_line() })
+    }
+  }
 }
 
 fn Picture.put_labels(self, edit frame: Frame, look: Look, zoom: Zoom) {
