@@ -5,7 +5,7 @@ import ./arch { Line }
 import ./picture { Look }
 
 type Seen = stone | cyan_line | yellow_line | red_line | scenery
-data Cell { glyph: Char, style: Style }
+pub data Cell { glyph: Char, style: Style }
 
 table seen_in_color(color: Color) -> Seen {
   :numbered(246) or :numbered(242) or :numbered(66) => :stone
@@ -31,7 +31,7 @@ fn seen_in_pixel(cell: Cell, is_upper: Bool) -> Seen {
   )
 }
 
-fn cells(frame: Frame) -> List<List<Cell>> {
+pub fn cells(frame: Frame) -> List<List<Cell>> {
   frame.runs().map(runs => {
     var row =
       runs.flat_map(run => run.text.char_list().map(glyph => Cell { glyph, style: run.style }))

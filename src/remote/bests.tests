@@ -6,6 +6,10 @@ import ./connection { Remote, step }
 
 const home = "HOME=/home/player"
 
+fn write_bests(lines: [Str]) {
+  scenarios.write_file(helpers.bests_path, lines.join("\n") + "\n")
+}
+
 // Starts day 3, and lets each wagon go just after the tick at which its gate is ready. The last
 // two have then just set out, and need 22.5 s to get across.
 fn Remote.send_day_3_wagons(edit self) {
@@ -63,6 +67,38 @@ test "junk counts as no bests, and a win is then saved as usual" with scenarios 
       expect shown.contains("Best: 34.5 s")
       expect not shown.contains("Couldn't read") and not shown.contains("wasn't saved")
     }
+  })
+}
+
+test "a lost line break costs the two bests on that line, and no other" with scenarios {
+  scenarios.run(main.main, autostart: false, settings: [home], () => {
+    write_bests([
+      `{"game":"endless","tonnes":50} {"game":"market","day":1,"tenths":400}`,
+      `{"game":"market","day":2,"tenths":500}`,
+    ])
+
+    shown = Remote.new().screen
+    expect shown.contains("Endless game   Best: 0 t")
+    expect shown.contains("Market day 1   Best: none")
+    expect shown.contains("Market day 2   Best: 50.0 s")
+    expect shown.contains("Couldn't read the saved bests.")
+  })
+}
+
+test "of several lines for one game, the best counts, and nothing is wrong" with scenarios {
+  scenarios.run(main.main, autostart: false, settings: [home], () => {
+    write_bests([
+      `{"game":"market","day":3,"tenths":400}`,
+      `{"game":"market","day":3,"tenths":360}`,
+      `{"game":"market","day":3,"tenths":380}`,
+      `{"game":"endless","tonnes":50}`,
+      `{"game":"endless","tonnes":20}`,
+    ])
+
+    shown = Remote.new().screen
+    expect shown.contains("Endless game   Best: 50 t")
+    expect shown.contains("Market day 3   Best: 36.0 s")
+    expect not shown.contains("Couldn't read") and not shown.contains("wasn't saved")
   })
 }
 

@@ -95,6 +95,11 @@ pub fn Remote.watch(edit self, time: Duration) {
   }
 }
 
+pub fn Remote.resize(edit self, columns: Int, rows: Int) {
+  @pane.resize(columns, rows)
+  @program.resize(columns, rows)
+}
+
 pub fn Remote.keep_pressing(edit self, take keys: List<Text>, gap: Duration) {
   @typing = Typing { keys, gap, due: Clock.monotonic() + gap }
 }

@@ -59,6 +59,20 @@ test "hurrying outlasts a short wait for the terminal, but not the pause for it"
   })
 }
 
+test "enlarging the window neither pauses the game nor turns hurrying off" with scenarios {
+  scenarios.run(main.main, autostart: false, () => {
+    var player = Remote.new()
+    player.program.type_text("2\rf")
+    player.watch(1s)
+    player.resize(160, 45)
+    player.watch(100ms)
+    river = player.screen.lines()[43]
+    expect river.trim().char_count() == 160 and not player.screen.contains("PAUSED")
+    player.watch(950ms)
+    expect player.screen.contains("HURRY x4") and player.screen.contains("Sundown: 52 s")
+  })
+}
+
 test "Ctrl-Z turns hurrying off" with scenarios {
   scenarios.run(main.main, autostart: false, () => {
     var player = Remote.new(300ms)

@@ -1,7 +1,7 @@
 // Each key makes its own move, however it's split up or mixed with the terminal's answers.
 import server/scenarios
 import ../main
-import ./connection { Remote, answer }
+import ./connection { Remote, answer, step }
 
 // What each arrow leaves, from the middle stop with one bag in the cart and one beside it.
 table Arrow | letter: Str | stop: Int | bags: Int {
@@ -107,5 +107,27 @@ test "a capital is still a letter, even after a lone Esc" with scenarios {
     expect player.cart_stop() == 7
     player.type_slowly(["\x1b[D"], 0s)
     expect player.cart_stop() == 6
+  })
+}
+
+test "Ctrl and an arrow, in pieces, doesn't choose a game by its digits" with scenarios {
+  scenarios.run(main.main, autostart: false, () => {
+    var player = Remote.new()
+    player.type_slowly(["\x1b", "3"], 1s)
+    expect player.screen.contains("> 3  Market day 3")
+    player.type_slowly(["\x1b[", "1", ";", "5", "D"], 200ms)
+    expect player.screen.contains("> 3  Market day 3")
+  })
+}
+
+test "what's pasted isn't taken for keys, and keys work again after it" with scenarios {
+  scenarios.run(main.main, autostart: false, () => {
+    var player = Remote.new()
+    player.type_slowly(["1\r", "\x1b[200~aaszpq\x1b[201~"], 100ms)
+    expect player.program.wait_for_exit(step) is none and player.screen.contains("p pause")
+    expect player.screen.count("READY") == 2
+    expect player.cart_stop() == 5 and player.screen.contains("Cart: 2/3")
+    player.type_slowly(["a"], 0s)
+    expect player.cart_stop() == 4
   })
 }

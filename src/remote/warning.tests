@@ -1,7 +1,9 @@
 // The player sees the whole warning, however slow, narrow or frozen the connection is.
 import server/scenarios
+import ../game { Game }
 import ../helpers { overload }
 import ../main
+import ../screen_check
 import ./connection { Remote, stalled, step }
 import ./events { Event, FastLatency, Latency, Outages, undergo, undergo_outages }
 
@@ -158,8 +160,7 @@ test "resizing over a narrow connection doesn't use up the warning" with scenari
   scenarios.run(main.main, autostart: false, settings: ["TERM=xterm-256color"], () => {
     (speed, resizes) = each((125_000, 30), (125_000, 45), (none, 45))
     var player = Remote.new()
-    player.pane.resize(100, 30)
-    player.program.resize(100, 30)
+    player.resize(100, 30)
     player.bytes_a_second = speed
     player.watch(500ms)
     player.program.type_text("2\rz")
@@ -183,5 +184,27 @@ test "the whole warning is seen over a narrow connection, whatever is done befor
     player.bytes_a_second = 1000 * speed
     for burst in bursts { player.act(burst) }
     player.check_collapse(10m, may_pause: true)
+  })
+}
+
+test "at 400 by 108, the picture is 320 columns wide, and its line is red just where it's outside"
+    with scenarios {
+  scenarios.run(main.main, autostart: false, settings: ["TERM=xterm-256color"], () => {
+    var player = Remote.new(), expected = Game.new(1)
+    player.resize(400, 108)
+    player.watch(100ms)
+    player.program.type_text("\r{overload}")
+    player.watch(100ms)
+    expect player.screen.contains("THE LINE IS OUTSIDE")
+    for move in helpers.overload_moves { expected.play(move) }
+    screen_check.line_is_honest(player.pane.frame(0), :pixels, expected.line)
+
+    // Some pixels are spaces with a color behind them.
+    for row in screen_check.cells(player.pane.frame(0))[12..96] {
+      for column, cell in row {
+        is_blank = cell.glyph == ' ' and cell.style.background is :usual
+        expect is_blank == not 40 <= column < 360
+      }
+    }
   })
 }
