@@ -2,14 +2,11 @@
 //
 // A frame that has been written may sit unseen in the buffers of a slow or frozen connection. So a
 // question follows each one, which the terminal answers once it has had all that came before.
-//
-// The answers are all alike, so they can only be counted, and a lost one looks just like a late
-// one. A roll call makes up for lost answers without guessing which they are. It's a run of
-// questions, and it takes one more answer than were missing to prove that the terminal has reached
-// it.
+// tally.stet counts those answers, and explains the roll calls that make up for lost ones.
 import screen_io { ScreenIo }
 import tasks
 import ./input { Sorter }
+import ./tally { Tally }
 
 // Asks for a device status report.
 const question = "\x1b[5n"
@@ -41,18 +38,11 @@ pub shared port Link = Receipts {
 // follows a key, or else pressing keys would keep it waiting.
 data News { has_tick: Bool = false, has_warning: Bool = false, is_redraw: Bool = false }
 
-// Questions are numbered from 1.
 data Question { number: Size, asked: MonotonicTime, news: News }
 
+// Which frames the terminal has yet to confirm.
 pub type Receipts {
-  asked: Size = 0,
-  confirmed: Size = 0,          // the terminal has had this question, and all that came before
-  missing: Size = 0,            // answers that may still come, whether or not they're waited for
-  latest: Size = 0,             // the first question of the last frame or roll call
-  roll_call: Size = 0,          // the first question of the last roll call
-  may_have_lost: Bool = false,  // if so, the next wait brings a roll call
-  should_repeat: Bool = false,  // even if the last one hasn't been answered
-  has_answered: Bool = false,
+  tally: Tally = Tally.new(),
   awaited: Deque<Question> = Deque(),    // for unconfirmed frames with news, oldest first
   news: News = News {},                  // for the next frame
   writing_since: MonotonicTime? = none,  // while the terminal hasn't taken the last frame
@@ -60,8 +50,8 @@ pub type Receipts {
   sorter: Sorter = Sorter.new(),
 }
   // Only an answer ends the wait for a frame, and no key or resize does.
-  claim every method except [hear, note_answer] {
-    @confirmed == old @confirmed and @awaited.size >= (old @awaited).size
+  claim every method except [hear] {
+    @tally.confirmed == old @tally.confirmed and @awaited.size >= (old @awaited).size
   }
 
 pub fn Receipts.new() -> Receipts { Receipts { chances: tasks.Notify.new() } }
@@ -71,46 +61,36 @@ pub fn Receipts.note_tick(edit self) { @news.has_tick = true }
 pub fn Receipts.note_warning(edit self) { @news.has_warning = true }
 
 // A whole screen can take long to arrive, and may be drawn because output or answers were lost.
-pub fn Receipts.note_redraw(edit self) { (@news.is_redraw, @may_have_lost) = (true, true) }
+pub fn Receipts.note_redraw(edit self) {
+  @news.is_redraw = true
+  @tally.suspect_loss()
+}
 
 // Returns what to write after a frame.
 pub fn Receipts.ask(edit self, now: MonotonicTime) -> Text {
   news = replace(edit @news, News {})
-  if @has_answered and news != News {} {
-    @awaited.push_back(Question { number: @asked + 1, asked: now, news })
+  if @tally.has_answered and news != News {} {
+    @awaited.push_back(Question { number: @tally.asked + 1, asked: now, news })
   }
 
   @writing_since = now
-  @questions(1)
+  @tally.ask(1)
+  question
 }
 
 // It's woken whenever play has to wait for the terminal.
 pub fn Receipts.roll_call_chances(self) -> tasks.Notify { @chances }
 
 // Any of the missing answers may be lost, even those to a roll call.
-pub fn Receipts.ask_again(edit self) { (@may_have_lost, @should_repeat) = (true, true) }
+pub fn Receipts.ask_again(edit self) { @tally.insist() }
 
-// Returns what to write, which is nothing unless a roll call is due. A new one can treble the
-// missing answers, so until the terminal has reached the last, that's at most repeated.
+// Returns what to write, which is nothing unless a roll call is due and no frame is being written.
 pub fn Receipts.call_roll(edit self) -> Text {
-  if not @may_have_lost or @writing_since is not none { return "" }
-  should_repeat = replace(edit @should_repeat, false)
-  if @is_calling_roll() and not should_repeat { return "" }
-  if not @is_calling_roll() { @roll_call = @asked + 1 }
-
-  // It asks twice as often as it has to, since some of its own answers may be lost.
-  @questions(2 * (@roll_call - @confirmed))
+  if @writing_since is none { question.repeat(@tally.call_roll()) } else { "" }
 }
 
 // Play has to wait for a roll call, since ticks that were drawn behind it would need another.
-pub fn Receipts.is_calling_roll(self) -> Bool { @confirmed < @roll_call }
-
-fn Receipts.questions(edit self, count: Size) -> Text {
-  @latest = @asked + 1
-  @asked += count
-  @missing += count
-  question.repeat(count)
-}
+pub fn Receipts.is_calling_roll(self) -> Bool { @tally.is_calling_roll() }
 
 pub fn Receipts.note_written(edit self) { @writing_since = none }
 
@@ -120,27 +100,19 @@ pub fn Receipts.hear(edit self, bytes: [u8], now: MonotonicTime) -> List<u8> {
   @news.has_tick = false
 
   sorted = @sorter.sort(bytes, now)
-  for _ in 0..sorted.answers { @note_answer() }
+  for _ in 0..sorted.answers { @tally.note_answer() }
+  while @awaited.first() is some(sent) and sent.number <= @tally.confirmed {
+    _ = @awaited.pop_front()
+  }
+
   sorted.keys
-}
-
-fn Receipts.note_answer(edit self) {
-  // The first answer that comes needn't be to the first question.
-  if not @has_answered { (@has_answered, @may_have_lost) = (true, true) }
-  if @missing > 0 { @missing -= 1 }
-  @confirmed += 1
-
-  // Nothing has been drawn since. So the rest of a roll call's answers are right behind this one,
-  // or else they stand for the ones that were lost.
-  if @confirmed >= @latest { (@confirmed, @may_have_lost) = (@asked, false) }
-  while @awaited.first() is some(sent) and sent.number <= @confirmed { _ = @awaited.pop_front() }
 }
 
 // The age of the oldest tick or redraw that the terminal hasn't confirmed, or none if it's up to
 // date. A frame that it won't take counts too, since no tick can be drawn meanwhile. A terminal
 // that has never answered may not know how, so it's taken on trust.
 fn Receipts.lag(self, now: MonotonicTime) -> Duration? {
-  if not @has_answered { return none }
+  if not @tally.has_answered { return none }
   for sent in @awaited {
     if sent.news.has_tick or sent.news.is_redraw { return now - sent.asked }
   }
@@ -156,7 +128,7 @@ pub fn Receipts.blocked_since(self) -> MonotonicTime? { @writing_since }
 
 pub fn Receipts.is_warning_unconfirmed(self) -> Bool { @awaited.any(sent => sent.news.has_warning) }
 
-pub fn Receipts.is_settled(self) -> Bool { @missing == 0 }
+pub fn Receipts.is_settled(self) -> Bool { @tally.is_settled() }
 
 // Passes everything on to the enclosing ScreenIo, and keeps `Link` up to date.
 pub data Watched {}
