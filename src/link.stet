@@ -22,10 +22,9 @@ pub shared port Link = Receipts {
   note_warning,
   note_redraw,
   ask,
-  roll_call_chances,
   call_roll,
   note_written,
-  hear,
+  note_input,
   is_far_behind,
   is_calling_roll,
   blocked_since,
@@ -33,6 +32,18 @@ pub shared port Link = Receipts {
   ask_again,
   is_settled,
 }
+
+// It outlasts the view, since part of an answer may be held back as the game is left.
+pub shared port Input = Sorter { sort }
+
+pub shared port RollCaller = Bell { notify }
+
+// Wakes the task that writes roll calls.
+pub type Bell { rung: tasks.Notify }
+
+pub fn Bell.new() -> Bell { Bell { rung: tasks.Notify.new() } }
+
+pub fn Bell.notify(self) -> tasks.Notify { @rung }
 
 // What a frame is the first to show. The game waits only for these, and not for a frame that just
 // follows a key, or else pressing keys would keep it waiting.
@@ -46,15 +57,13 @@ pub type Receipts {
   awaited: Deque<Question> = Deque(),    // for unconfirmed frames with news, oldest first
   news: News = News {},                  // for the next frame
   writing_since: MonotonicTime? = none,  // while the terminal hasn't taken the last frame
-  chances: tasks.Notify,                 // for a roll call
-  sorter: Sorter = Sorter.new(),
 }
   // Only an answer ends the wait for a frame, and no key or resize does.
-  claim every method except [hear] {
+  claim every method except [note_input] {
     @tally.confirmed == old @tally.confirmed and @awaited.size >= (old @awaited).size
   }
 
-pub fn Receipts.new() -> Receipts { Receipts { chances: tasks.Notify.new() } }
+pub fn Receipts.new() -> Receipts { Receipts {} }
 
 pub fn Receipts.note_tick(edit self) { @news.has_tick = true }
 
@@ -78,9 +87,6 @@ pub fn Receipts.ask(edit self, now: MonotonicTime) -> Text {
   question
 }
 
-// It's woken whenever play has to wait for the terminal.
-pub fn Receipts.roll_call_chances(self) -> tasks.Notify { @chances }
-
 // Any of the missing answers may be lost, even those to a roll call.
 pub fn Receipts.ask_again(edit self) { @tally.insist() }
 
@@ -94,18 +100,15 @@ pub fn Receipts.is_calling_roll(self) -> Bool { @tally.is_calling_roll() }
 
 pub fn Receipts.note_written(edit self) { @writing_since = none }
 
-// Counts the answers in the input, and returns the keys to pass on.
-pub fn Receipts.hear(edit self, bytes: [u8], now: MonotonicTime) -> List<u8> {
+// Takes note of a read from the terminal, which had this many answers among its keys.
+pub fn Receipts.note_input(edit self, answers: Size) {
   // A tick that changed nothing got no frame, and a key's frame mustn't stand in for it.
   @news.has_tick = false
 
-  sorted = @sorter.sort(bytes, now)
-  for _ in 0..sorted.answers { @tally.note_answer() }
+  for _ in 0..answers { @tally.note_answer() }
   while @awaited.first() is some(sent) and sent.number <= @tally.confirmed {
     _ = @awaited.pop_front()
   }
-
-  sorted.keys
 }
 
 // The age of the oldest tick or redraw that the terminal hasn't confirmed, or none if it's up to
@@ -130,6 +133,13 @@ pub fn Receipts.is_warning_unconfirmed(self) -> Bool { @awaited.any(sent => sent
 
 pub fn Receipts.is_settled(self) -> Bool { @tally.is_settled() }
 
+// Counts the answers in the input, and returns the keys to pass on.
+fn hear(bytes: [u8]) -> List<u8> {
+  sorted = Input.sort(bytes, Clock.monotonic())
+  Link.note_input(sorted.answers)
+  sorted.keys
+}
+
 // Passes everything on to the enclosing ScreenIo, and keeps `Link` up to date.
 pub data Watched {}
 
@@ -141,7 +151,7 @@ pub Watched is ScreenIo {
     Link.note_written()
 
     // A roll call doesn't wait for the next beat, which may be the one that pauses.
-    if Link.is_far_behind(Clock.monotonic()) { Link.roll_call_chances().wake_all() }
+    if Link.is_far_behind(Clock.monotonic()) { offer_roll_call() }
     drawn
   }
 
@@ -149,7 +159,7 @@ pub Watched is ScreenIo {
     loop {
       received = ScreenIo.read(max_bytes)
       :bytes(bytes) = received else return received
-      keys = Link.hear(bytes, Clock.monotonic())
+      keys = hear(bytes)
       if not keys.is_empty() { return :bytes(keys) }
     }
   }
@@ -169,9 +179,13 @@ pub Watched is ScreenIo {
   }
 }
 
+// Has a roll call written, if one is due. Call it only when play has to wait for the terminal
+// anyway, since play stands still until the roll call has been answered.
+pub fn offer_roll_call() { RollCaller.notify().wake_all() }
+
 // Writes the roll calls until it's canceled. They can't go with frames, as none is drawn in a wait.
 pub fn call_rolls() {
-  while Link.roll_call_chances().wait() is :woke {
+  while RollCaller.notify().wait() is :woke {
     questions = Link.call_roll()
     if not questions.is_empty() { _ = ScreenIo.draw(questions) }
   }
@@ -182,7 +196,7 @@ pub fn settle() {
   as_cleanup(() => tasks.limit_waits(time_to_settle, () => {
     while not Link.is_settled() {
       match ScreenIo.read(1) {
-        :bytes(bytes) => _ = Link.hear(bytes, Clock.monotonic())
+        :bytes(bytes) => _ = hear(bytes)
         :closed | :timed_out | :canceled | :malformed => break
       }
     }

@@ -1,10 +1,8 @@
-import ./input { answer }
-
 // A terminal that has answered once, and has since been sent three ticks, a second apart.
 fn three_behind(start: MonotonicTime) -> Receipts {
   var receipts = Receipts.new()
   _ = receipts.ask(start)
-  _ = receipts.hear("\x1b[0n", start)
+  receipts.note_input(answers: 1)
   for i in 0..3 {
     receipts.note_tick()
     expect receipts.ask(start + 1s * i) == "\x1b[5n"
@@ -16,17 +14,18 @@ fn three_behind(start: MonotonicTime) -> Receipts {
 
 test "each answer confirms one frame, among any keys and however the input is split" {
   start = Clock.monotonic()
-  var receipts = three_behind(start)
   keys = each("", "a", "n", "\x1b", "\x1b[", "\x1b[D")
   typed = keys + "\x1b[0n" + keys
   split = each(0..=typed.size)
-  for expected in [3s, 2s, 1s] {
-    expect receipts.lag(start + 3s) == expected
-    _ = receipts.hear(typed[..split], start)
-    _ = receipts.hear(typed[split..], start)
-  }
+  with Link = three_behind(start), Input = Sorter.new() {
+    for expected in [3s, 2s, 1s] {
+      expect Link.lag(start + 3s) == expected
+      _ = hear(typed[..split])
+      _ = hear(typed[split..])
+    }
 
-  expect receipts.lag(start + 3s) is none
+    expect Link.lag(start + 3s) is none
+  }
 }
 
 test "a terminal that never answers is asked after each frame, and isn't waited for" {
@@ -49,9 +48,9 @@ test "a warning that wasn't confirmed before a resize or Ctrl-Z is confirmed by 
   expect receipts.call_roll() == question.repeat(12) and receipts.call_roll() == ""
 
   // These may be the late answers for the three ticks.
-  _ = receipts.hear(answer.repeat(3), start)
+  receipts.note_input(answers: 3)
   expect receipts.is_warning_unconfirmed()
-  _ = receipts.hear(answer.repeat(3), start)
+  receipts.note_input(answers: 3)
   expect not receipts.is_warning_unconfirmed() and receipts.lag(start + 5s) is none
 }
 

@@ -9,7 +9,8 @@ import terminal
 import extra/term_ui as ui
 import ./app { App }
 import ./bests_file
-import ./link { Link }
+import ./input { Sorter }
+import ./link { Input, Link, RollCaller }
 import ./picture { Look }
 import ./view
 
@@ -38,10 +39,14 @@ fn run_view() -> ui.Ending {
   ending
 }
 
+fn run_over_link() -> ui.Ending {
+  with Link = link.Receipts.new(), Input = Sorter.new(), RollCaller = link.Bell.new() { run_view() }
+}
+
 // Takes over the terminal, runs the view until it ends, and then puts the terminal back.
 fn run_on_screen() -> ui.Ending {
   (ending, received) = terminal.full_screen(time_to_stop, screen => {
-    with ScreenIo = screen.io(), Link = link.Receipts.new() { run_view() }
+    with ScreenIo = screen.io() { run_over_link() }
   })
 
   // If a signal stopped the program, it exits by that signal once main has returned.

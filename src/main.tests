@@ -128,7 +128,7 @@ fn screen_after_blocking(time: Duration) -> Text {
   Stdin.after(2030ms + time, "q")
   from = Clock.monotonic() + 2020ms
   _ = terminal.full_screen(time_to_stop, screen => with ScreenIo = screen.io() {
-    with ScreenIo = Blocking { from, until: from + time }, Link = link.Receipts.new() { run_view() }
+    with ScreenIo = Blocking { from, until: from + time } { run_over_link() }
   })
 
   last_screen().text()

@@ -90,7 +90,7 @@ fn beat(edit app: App) {
   if waits_for_terminal(app.game, now) {
     // The first beats are skipped while the terminal won't take a frame.
     app.wait(since: Link.blocked_since() else (now - game.tick_length), now)
-    Link.roll_call_chances().wake_all()
+    link.offer_roll_call()
   } else {
     app.beat()
     Link.note_tick()

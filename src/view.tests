@@ -11,6 +11,7 @@ const down = "\x1b[B"
 const alarm = "THE LINE IS OUTSIDE"
 
 with Link = link.Receipts.new(),
+  link.RollCaller = link.Bell.new(),
   Env = env_with_home(),
   Fs, Disk, FileInfo, FileControl = FakeDisk.new()
 
