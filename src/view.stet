@@ -7,10 +7,10 @@ import ./bests_file
 import ./game { Game }
 import ./link { Link }
 import ./market { Day }
-import ./metronome { Metronome }
 import ./picture { Look, Zoom }
 import ./scene
 import ./signs { put_centered }
+import ./timekeeper
 
 // The score and the message go above the picture, and the keys below it.
 const text_rows = 3
@@ -59,12 +59,7 @@ fn show_game(edit app: App, look: Look, zoom: Zoom) {
     event is :key(key, :plain) and handle_key(edit app, without_caps(key))
   })
 
-  if app.phase is not :playing | :over {
-    app.metronome.stop(Clock.monotonic())
-  } else if is_beat_due(edit app.metronome) {
-    beat(edit app)
-  }
-
+  timekeeper.keep_time(edit app)
   if app.game.line.is_outside() and not was_outside { Link.note_warning() }
 
   // This comes before the frame, so a best that the player has seen is already safe.
@@ -77,40 +72,12 @@ fn show_game(edit app: App, look: Look, zoom: Zoom) {
   })
 }
 
-// `ui.every` won't do, since it starts a whole new period after each pause.
-fn is_beat_due(edit pulse: Metronome) -> Bool {
-  pulse.run(Clock.monotonic())
-  is_due = ui.after("beat {pulse.number}", pulse.delay)
-  if is_due { pulse.advance(Clock.monotonic()) }
-  is_due
-}
-
-fn beat(edit app: App) {
-  now = Clock.monotonic()
-  if waits_for_terminal(app.game, now) {
-    // The first beats are skipped while the terminal won't take a frame.
-    app.wait(since: Link.blocked_since() else (now - game.tick_length), now)
-    link.offer_roll_call()
-  } else {
-    app.beat()
-    Link.note_tick()
-  }
-}
-
-// The game stands still while the terminal is far behind, and until it has shown a new warning or
-// answered a roll call.
-fn waits_for_terminal(current: Game, now: MonotonicTime) -> Bool {
-  is_warning_unseen = current.ticks_outside == 1 and Link.is_warning_unconfirmed()
-  Link.is_far_behind(now) or is_warning_unseen or Link.is_calling_roll()
-}
-
 fn ask_for_room(edit app: App) {
   // Nothing happens to a game that the player can't see, whatever is pressed.
   claim identical(app.game, old app.game)
   claim app.phase == if old app.phase is :playing { :paused } else { old app.phase }
 
-  app.pause()
-  app.metronome.stop(Clock.monotonic())
+  timekeeper.stop(edit app)
   if ui.is_pressed(:char('q')) or ui.is_pressed(:char('Q')) { ui.quit() }
   needed = "{picture.width} by {picture.rows + text_rows}"
   ui.text("The game is waiting for a window of at least {needed}. Press q to quit.")
