@@ -2,8 +2,9 @@
 import extra/term_ui as ui
 import extra/tui { Frame, Style }
 import ./app { App, Phase, hurry_factor }
-import ./ballast { Move }
+import ./ballast
 import ./bests_file
+import ./controls
 import ./game { Game }
 import ./link { Link }
 import ./market { Day }
@@ -14,14 +15,6 @@ import ./timekeeper
 
 // The score and the message go above the picture, and the keys below it.
 const text_rows = 3
-
-table move_for(key: tui.Key) -> Move? {
-  :left or :char('a') or :char('h')  => :left
-  :right or :char('d') or :char('l') => :right
-  :down or :char('s') or :char('j') or :char(' ') => :drop
-  :up or :char('w') or :char('k')    => :lift
-  else                               => none
-}
 
 table key_help(phase: Phase, next_day: Day?) -> Text {
   :ready   | none      => "Enter knocks out the supports    ← → drive    ↓ drop    ↑ lift    q quit"
@@ -50,15 +43,7 @@ pub fn show(edit app: App, look: Look) {
 
 fn show_game(edit app: App, look: Look, zoom: Zoom) {
   was_outside = app.game.line.is_outside()
-  ui.intercept_keys(event => {
-    // The event loop goes on to suspend the program, since the key isn't taken.
-    if event is :key(:char('z'), :ctrl) { app.pause() }
-
-    // It redraws for Ctrl-L. In play, the ticks that follow show how long that takes to arrive.
-    if event is :key(:char('l'), :ctrl) and app.phase is not :playing { Link.note_redraw() }
-    event is :key(key, :plain) and handle_key(edit app, without_caps(key))
-  })
-
+  controls.take_keys(edit app)
   timekeeper.keep_time(edit app)
   if app.game.line.is_outside() and not was_outside { Link.note_warning() }
 
@@ -81,30 +66,6 @@ fn ask_for_room(edit app: App) {
   if ui.is_pressed(:char('q')) or ui.is_pressed(:char('Q')) { ui.quit() }
   needed = "{picture.width} by {picture.rows + text_rows}"
   ui.text("The game is waiting for a window of at least {needed}. Press q to quit.")
-}
-
-fn without_caps(key: tui.Key) -> tui.Key {
-  if key is :char(letter) { :char(letter.lower_ascii()) } else { key }
-}
-
-// Returns whether the key means anything.
-fn handle_key(edit app: App, key: tui.Key) -> Bool {
-  match key {
-    :char('q') => ui.quit()
-    :enter => {
-      if app.phase is :stalled { Link.ask_again() }
-      app.proceed()
-    }
-    :char('p') => if app.phase is :paused { app.proceed() } else { app.pause() }
-    :char('f') => app.toggle_hurry()
-    :char('z') => app.open_gate(:left)
-    :char('x') => app.open_gate(:right)
-    :char('0') => app.choose(none)
-    :char(digit) if Day.of(Int(digit) - Int('0')) is some(day) => app.choose(day)
-    else => app.play(move_for(key) else return false)
-  }
-
-  true
 }
 
 fn draw(edit page: Frame, app: App, look: Look, zoom: Zoom) {

@@ -1,5 +1,6 @@
 import system { FakeDisk }
 import tasks
+import ./ballast { Move }
 import ./helpers { bests_path, env_with_home, overload }
 import ./screen_check
 import ./traffic { Side }
