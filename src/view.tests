@@ -1,7 +1,10 @@
 import system { FakeDisk }
 import tasks
+import extra/tui { Frame, Style }
+import ./app { Phase }
 import ./ballast { Move }
 import ./helpers { bests_path, env_with_home, overload }
+import ./market { Day }
 import ./screen_check
 import ./traffic { Side }
 
