@@ -1,6 +1,6 @@
 // A sitting: one game after another, with pauses.
 import ./ballast { Move }
-import ./bests { Bests, Scores }
+import ./bests { Bests, Found, RecordBook }
 import ./game { Game }
 import ./market { Day }
 import ./metronome { Metronome }
@@ -20,7 +20,7 @@ pub type App {
   pub readonly phase: Phase = :ready,
   pub readonly ticks: Size = 0,  // since the supports came out, for animation
   pub readonly ticks_fallen: Size = 0,
-  pub readonly scores: Scores,
+  pub readonly record_book: RecordBook,
   pub readonly is_hurrying: Bool = false,
   pub metronome: Metronome = Metronome.new(),
   seed: Int,
@@ -40,16 +40,16 @@ pub type App {
 
   // A game counts toward the bests as it ends, and at no other time.
   claim every method except [note_load, note_save] {
-    @scores
+    @record_book
       == if @phase is :over and old @phase is not :over {
-        after_ending(old @scores, bests.earned_by(@game))
+        after_ending(old @record_book, bests.earned_by(@game))
       } else {
-        old @scores
+        old @record_book
       }
   }
 
   // Nothing makes a best worse, not even what's read from the file.
-  claim every method { bests.keeps(@scores.bests, old @scores.bests) }
+  claim every method { bests.keeps(@record_book.bests, old @record_book.bests) }
   // Only carrying on ends the pause for the terminal, and only waiting for it starts one.
   claim every method except [proceed, wait] { (@phase is :stalled) == (old @phase is :stalled) }
   // A wait lasts until the next tick or pause, so no key that leaves the game in play restarts it.
@@ -84,16 +84,16 @@ spec fn after_ticks(current: Game, ticks: Int) -> Game {
   if ticks <= 0 { current } else { after_tick(after_ticks(current, ticks - 1)) }
 }
 
-fn after_ending(take scores: Scores, earned: Bests) -> Scores {
-  scores.note_ending(earned)
-  scores
+fn after_ending(take record_book: RecordBook, earned: Bests) -> RecordBook {
+  record_book.note_ending(earned)
+  record_book
 }
 
 pub fn App.new(seed: Int) -> App {
   claim result.phase is :ready and identical(result.game, Game.new(seed))
-  claim result.scores.bests == Bests {}
+  claim result.record_book.bests == Bests {}
 
-  App { game: Game.new(seed), scores: Scores.new(), seed }
+  App { game: Game.new(seed), record_book: RecordBook.new(), seed }
 }
 
 // Sets up a day, or the endless game for none. A paused game is abandoned.
@@ -106,7 +106,7 @@ pub fn App.choose(edit self, day: Day?) {
 
   if @phase is :playing | :stalled { return }
   seed = @seed +% 1
-  self = App { game: Game.new(seed, day), scores: @scores, seed }
+  self = App { game: Game.new(seed, day), record_book: @record_book, seed }
 }
 
 // What's set up after this game has ended.
@@ -164,7 +164,7 @@ pub fn App.play(edit self, move: Move) {
   @game.play(move)
   if @game.has_ended() {
     (@phase, @waiting_since, @is_hurrying) = (:over, none, false)
-    @scores.note_ending(bests.earned_by(@game))
+    @record_book.note_ending(bests.earned_by(@game))
   }
 }
 
@@ -196,7 +196,7 @@ pub fn App.tick(edit self) {
   @game.tick()
   if @game.has_ended() {
     (@phase, @is_hurrying) = (:over, false)
-    @scores.note_ending(bests.earned_by(@game))
+    @record_book.note_ending(bests.earned_by(@game))
   }
 }
 
@@ -235,7 +235,7 @@ pub fn App.beat(edit self) {
   }
 
   for taken in 0..hurry_factor {
-    invariant @is_fast() and @game.ticks == start + taken and @scores == old @scores
+    invariant @is_fast() and @game.ticks == start + taken and @record_book == old @record_book
 
     // So far the game has only taken ordinary ticks.
     invariant identical(@game, after_ticks(old @game, taken))
@@ -245,6 +245,6 @@ pub fn App.beat(edit self) {
   }
 }
 
-pub fn App.note_load(edit self, found: Bests, is_whole: Bool) { @scores.note_load(found, is_whole) }
+pub fn App.note_load(edit self, found: Found) { @record_book.note_load(found) }
 
-pub fn App.note_save(edit self, before: Bests?) { @scores.note_save(before) }
+pub fn App.note_save(edit self, before: Bests?) { @record_book.note_save(before) }

@@ -57,5 +57,5 @@ test "hurrying changes no result" (seed: Int, day: Day?, steps: List<(Press, u8)
   while not plain.has_ended() { plain.tick() }
   expect app.game.ending() == plain.ending() and app.game.ticks == plain.ticks
   expect app.game.traffic == plain.traffic and app.game.ballast == plain.ballast
-  expect app.scores.bests == bests.earned_by(plain)
+  expect app.record_book.bests == bests.earned_by(plain)
 }

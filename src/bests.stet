@@ -54,20 +54,23 @@ pub fn Bests.is_beaten_by(self, other: Bests) -> Bool {
   @merged(other) != self
 }
 
+// The bests that could be read from the file, and whether that's all that there were.
+pub data Found { bests: Bests = Bests {}, is_whole: Bool = true }
+
 // Whether the file has all of the bests.
 pub type Saving = done | due | failed
 
-// The bests as this copy of the program knows them.
-pub type Scores {
+// The bests as this copy of the program knows them, and how their file stands.
+pub type RecordBook {
   pub readonly bests: Bests = Bests {},
   pub readonly new_best: Bests? = none,  // what the last game to end set, if anything
-  pub readonly has_unread: Bool = false,
+  pub readonly is_whole: Bool = true,    // as the file was last found
   pub readonly saving: Saving = :done,
 }
 
-pub fn Scores.new() -> Scores { Scores {} }
+pub fn RecordBook.new() -> RecordBook { RecordBook {} }
 
-pub fn Scores.note_ending(edit self, earned: Bests) {
+pub fn RecordBook.note_ending(edit self, earned: Bests) {
   claim @bests == (old @bests).merged(earned)
   claim if keeps(old @bests, earned) {
     @new_best is none
@@ -80,16 +83,16 @@ pub fn Scores.note_ending(edit self, earned: Bests) {
   if @new_best is not none or @saving is :failed { @saving = :due }
 }
 
-pub fn Scores.note_load(edit self, found: Bests, is_whole: Bool) {
-  claim @bests == (old @bests).merged(found)
+pub fn RecordBook.note_load(edit self, found: Found) {
+  claim @bests == (old @bests).merged(found.bests)
 
-  @bests = @bests.merged(found)
-  @has_unread = not is_whole
+  @bests = @bests.merged(found.bests)
+  @is_whole = found.is_whole
 }
 
 // `before` is what the file held, which another copy may have bettered. It's none if the save
 // failed.
-pub fn Scores.note_save(edit self, before: Bests?) {
+pub fn RecordBook.note_save(edit self, before: Bests?) {
   claim @bests == if before is some(found) { (old @bests).merged(found) } else { old @bests }
 
   found = before else {
@@ -98,6 +101,6 @@ pub fn Scores.note_save(edit self, before: Bests?) {
   }
 
   @saving = :done
-  @note_load(found, is_whole: true)
+  @note_load(Found { bests: found })
   if @new_best is some(earned) and not found.is_beaten_by(earned) { @new_best = none }
 }

@@ -4,7 +4,7 @@ import io
 import json { Json }
 import settings
 import tasks
-import ./bests { Bests }
+import ./bests { Bests, Found }
 import ./game
 import ./market { Day }
 import ./traffic { Tonnes }
@@ -22,9 +22,6 @@ Entry is Json {
   tag = :member("game")
   is_saved = true
 }
-
-// The bests that could be read, and whether that's all that there were.
-pub data Found { bests: Bests = Bests {}, is_whole: Bool = true }
 
 // A time that's too short would be a best that nobody could ever beat.
 fn is_possible(win: Win) -> Bool {

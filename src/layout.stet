@@ -38,7 +38,7 @@ pub fn draw(edit page: Frame, app: App, look: Look, zoom: Zoom) {
   var art = scene.paint(app.game, app.ticks, app.ticks_fallen).to_frame(look, zoom)
   if app.game.day is some(day) { signs.put_queues(edit art, app.game, day, look, zoom) }
   if app.phase is :ready {
-    signs.put_menu(edit art, app.game.day, app.scores.bests, look, zoom)
+    signs.put_menu(edit art, app.game.day, app.record_book.bests, look, zoom)
   }
 
   if app.phase is :ready | :over { signs.put_notice(edit art, file_trouble(app)) }
@@ -67,13 +67,13 @@ fn put_top_line(edit page: Frame, app: App) {
     page.put(page.columns - endless_cart_before_edge, 0, load, Style {})
   }
 
-  best = signs.best(app.scores.bests, app.game.day)
+  best = signs.best(app.record_book.bests, app.game.day)
   page.put(page.columns - best.size - 1, 0, best, Style {})
 }
 
 fn file_trouble(app: App) -> Text {
-  unread = if app.scores.has_unread { " Couldn't read the saved bests. " } else { "" }
-  unread + if app.scores.saving is :failed { " Your best wasn't saved. " } else { "" }
+  unread = if app.record_book.is_whole { "" } else { " Couldn't read the saved bests. " }
+  unread + if app.record_book.saving is :failed { " Your best wasn't saved. " } else { "" }
 }
 
 fn hurry_notice(app: App) -> Text {
@@ -94,7 +94,7 @@ fn message(app: App) -> tui.Run {
     score = app.game.traffic.score
     text = match ending {
       :won => {
-        praise = if app.scores.new_best is not none { "That's a new best! " } else { "" }
+        praise = if app.record_book.new_best is not none { "That's a new best! " } else { "" }
         " Every wagon is across. You won the day in {signs.seconds(app.game.tenths())}. {praise}"
       }
       :fallen => " The arch has fallen. You carried {score} tonnes across. "

@@ -22,8 +22,7 @@ const time_to_stop = 5s
 
 fn run_view() -> ui.Ending {
   var app = App.new(Random.below(Int.max_value()))
-  found = bests_file.load()
-  app.note_load(found.bests, found.is_whole)
+  app.note_load(bests_file.load())
   look: Look = if terminal.palette(:output) is :ansi256 | :true_color { :pixels } else { :glyphs }
   options = ui.Options { uses_mouse: false }
   ending = tasks.cancel_when(

@@ -26,7 +26,7 @@ fn show_game(edit app: App, look: Look, zoom: Zoom) {
   // Whatever changes the game comes first, so that no frame is drawn before its news is noted or
   // its best is saved. A best that the player has seen is then already safe.
   run_game(edit app)
-  if app.scores.saving is :due { app.note_save(bests_file.save(app.scores.bests)) }
+  if app.record_book.saving is :due { app.note_save(bests_file.save(app.record_book.bests)) }
   show_page(app, look, zoom)
 }
 

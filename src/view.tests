@@ -3,6 +3,7 @@ import tasks
 import extra/tui { Frame, Style }
 import ./app { Phase }
 import ./ballast { Move }
+import ./bests { Found }
 import ./helpers { bests_path, env_with_home, overload }
 import ./market { Day }
 import ./screen_check
@@ -606,7 +607,7 @@ test "a best that couldn't be saved is kept, and is saved at a later ending" {
 
 test "both troubles with the file can be read at once, and hide no stone" {
   var rig = Rig.new()
-  rig.app.note_load(App.new(1).scores.bests, is_whole: false)
+  rig.app.note_load(Found { is_whole: false })
   Fs.denied = [bests_path]
   expect rig.win_day_3(0s).contains("Couldn't read the saved bests.  Your best wasn't saved.")
   rig.check_line(each(windows), each(Look.all))
