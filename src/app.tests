@@ -22,7 +22,7 @@ test "a warning takes sixty beats, whichever tick of a fast beat brings it on" {
   while not app.game.line.is_outside() { app.beat() }
   expect app.game.ticks == 132 and app.game.ticks_outside == 1
   for _ in 0..60 {
-    expect app.phase is :playing and app.is_hurrying
+    expect app.phase is :playing(_) and app.phase.is_hurrying()
     app.beat()
   }
 
@@ -32,8 +32,8 @@ test "a warning takes sixty beats, whichever tick of a fast beat brings it on" {
 test "an ending stops a fast beat, and turns hurrying off" {
   var app = hurrying(1)
   for _ in 0..each(0..4) { app.tick() }
-  while app.phase is :playing { app.beat() }
-  expect app.game.time() == 60s and app.ticks_fallen == 0 and not app.is_hurrying
+  while app.phase is :playing(_) { app.beat() }
+  expect app.game.time() == 60s and app.ticks_fallen == 0 and not app.phase.is_hurrying()
 }
 
 type Press = move(Move) | gate(Side) | hurry
@@ -53,7 +53,7 @@ test "hurrying changes no result" (seed: Int, day: Day?, steps: List<(Press, u8)
     for _ in plain.ticks..app.game.ticks { plain.tick() }
   }
 
-  while app.phase is :playing { app.beat() }
+  while app.phase is :playing(_) { app.beat() }
   while not plain.has_ended() { plain.tick() }
   expect app.game.ending() == plain.ending() and app.game.ticks == plain.ticks
   expect app.game.traffic == plain.traffic and app.game.ballast == plain.ballast

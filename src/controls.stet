@@ -20,7 +20,7 @@ pub fn take_keys(edit app: App) {
     if event is :key(:char('z'), :ctrl) { app.pause() }
 
     // It redraws for Ctrl-L. In play, the ticks that follow show how long that takes to arrive.
-    if event is :key(:char('l'), :ctrl) and app.phase is not :playing { Link.note_redraw() }
+    if event is :key(:char('l'), :ctrl) and app.phase is not :playing(_) { Link.note_redraw() }
     event is :key(key, :plain) and handle_key(edit app, without_caps(key))
   })
 }

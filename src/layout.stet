@@ -1,4 +1,4 @@
-// Lays out the page: the scores and a message, then the picture and its signs, and then the keys.
+// Lays out the page: the score and a message, then the picture and its signs, and then the keys.
 import extra/tui { Frame, Style }
 import ./app { App, Phase, hurry_factor }
 import ./ballast
@@ -24,14 +24,14 @@ const endless_cart_before_edge = 27
 const ticks_per_block = 3
 
 table key_help(phase: Phase, next_day: Day?) -> Text {
-  :ready   | none      => "Enter knocks out the supports    ← → drive    ↓ drop    ↑ lift    q quit"
-  :ready   | _         => "Enter knocks out the supports  z x gates  ← → drive  ↓ drop  ↑ lift  q quit"
-  :playing | none      => "← → drive    ↓ drop a bag    ↑ lift a bag    f hurry    p pause    q quit"
-  :playing | _         => "z left gate  x right gate  ← → drive  ↓ drop  ↑ lift  f hurry  p pause  q quit"
-  :paused  | _         => "PAUSED    Enter or p to carry on    q quit    0-5 choose a game"
-  :stalled | _         => "PAUSED: the terminal stopped answering    Enter to carry on    q quit"
-  :over    | none      => "Enter builds a new arch    q quit    0-5 choose a game"
-  :over    | some(day) => "Enter sets up day {day}    q quit    0-5 choose a game"
+  :ready      | none      => "Enter knocks out the supports    ← → drive    ↓ drop    ↑ lift    q quit"
+  :ready      | _         => "Enter knocks out the supports  z x gates  ← → drive  ↓ drop  ↑ lift  q quit"
+  :playing(_) | none      => "← → drive    ↓ drop a bag    ↑ lift a bag    f hurry    p pause    q quit"
+  :playing(_) | _         => "z left gate  x right gate  ← → drive  ↓ drop  ↑ lift  f hurry  p pause  q quit"
+  :paused     | _         => "PAUSED    Enter or p to carry on    q quit    0-5 choose a game"
+  :stalled    | _         => "PAUSED: the terminal stopped answering    Enter to carry on    q quit"
+  :over       | none      => "Enter builds a new arch    q quit    0-5 choose a game"
+  :over       | some(day) => "Enter sets up day {day}    q quit    0-5 choose a game"
 }
 
 pub fn draw(edit page: Frame, app: App, look: Look, zoom: Zoom) {
@@ -42,13 +42,13 @@ pub fn draw(edit page: Frame, app: App, look: Look, zoom: Zoom) {
   }
 
   if app.phase is :ready | :over { signs.put_notice(edit art, file_trouble(app)) }
-  if app.is_hurrying { signs.put_notice(edit art, hurry_notice(app)) }
+  if app.phase.is_hurrying() { signs.put_notice(edit art, hurry_notice(app)) }
   put_top_line(edit page, app)
   said = message(app)
   put_centered(edit page, 1, said.text, said.style)
   page.put_frame(0, 2, art)
   put_centered(edit page, page.rows - 1, key_help(app.phase, app.next_day()), Style {
-    bold: app.phase is not :playing,
+    bold: app.phase is not :playing(_),
   })
 }
 

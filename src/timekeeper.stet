@@ -8,7 +8,7 @@ import ./metronome { Metronome }
 
 // The beats go on after an ending, for the river and the falling stones.
 pub fn keep_time(edit app: App) {
-  if app.phase is not :playing | :over {
+  if app.phase is not :playing(_) | :over {
     app.metronome.stop(Clock.monotonic())
   } else if is_beat_due(edit app.metronome) {
     beat_or_wait(edit app)
@@ -18,7 +18,7 @@ pub fn keep_time(edit app: App) {
 // Pauses a game that's in play, and stops the beats in any phase.
 pub fn stop(edit app: App) {
   claim identical(app.game, old app.game)
-  claim app.phase == if old app.phase is :playing { :paused } else { old app.phase }
+  claim app.phase == if old app.phase is :playing(_) { :paused } else { old app.phase }
 
   app.pause()
   app.metronome.stop(Clock.monotonic())

@@ -52,7 +52,7 @@ fn show_page(app: App, look: Look, zoom: Zoom) {
 fn ask_for_room(edit app: App) {
   // Nothing happens to a game that the player can't see, whatever is pressed.
   claim identical(app.game, old app.game)
-  claim app.phase == if old app.phase is :playing { :paused } else { old app.phase }
+  claim app.phase == if old app.phase is :playing(_) { :paused } else { old app.phase }
 
   timekeeper.stop(edit app)
   if ui.is_pressed(:char('q')) or ui.is_pressed(:char('Q')) { ui.quit() }

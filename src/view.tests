@@ -221,7 +221,7 @@ test "the screen draws at any size" (columns: u8, rows: u8) {
 test "the score is shown, and the best one outlasts a new arch" {
   var rig = Rig.new()
   _ = rig.press("\r")
-  while rig.app.phase is :playing { rig.app.tick() }
+  while rig.app.phase is :playing(_) { rig.app.tick() }
   score = rig.app.game.traffic.score
   expect score > 0 and rig.screen().contains("Carried across: {score} t")
   expect rig.press(" s").contains("You carried {score} tonnes")
@@ -232,7 +232,7 @@ test "the score is shown, and the best one outlasts a new arch" {
 // Starts a game with these keys, leaves it to fall, and returns its score.
 fn Rig.play_out(edit self, keys: Str) -> Int {
   _ = @press("\r" + keys)
-  while @app.phase is :playing { @app.tick() }
+  while @app.phase is :playing(_) { @app.tick() }
   @app.game.traffic.score
 }
 
@@ -317,7 +317,7 @@ test "the screen shows the line honestly whatever is played" (
 fn Rig.play(edit self, presses: [(Duration, Str)]) -> Text {
   for (time, keys) in presses {
     while @app.game.time() < time {
-      expect @app.phase is :playing
+      expect @app.phase is :playing(_)
       @app.tick()
     }
 
@@ -377,7 +377,7 @@ test "nothing that a day shows hides the line or the warning, whatever is played
 
   rig.check_line(windows[window % windows.size], look)
   shown = rig.screen(look)
-  expect shown.contains(alarm) == (rig.app.game.line.is_outside() and rig.app.phase is :playing)
+  expect shown.contains(alarm) == (rig.app.game.line.is_outside() and rig.app.phase is :playing(_))
   expect ["Gate z", "Gate x", "Sundown: ", "Carried across: "].all(text => shown.contains(text))
 }
 
