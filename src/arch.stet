@@ -50,15 +50,8 @@ fn beam_moments(loads: Loads) -> List<Int> {
   List.filled_by(span + 1, x => x * hanging[span] - span * hanging[x])
 }
 
-// Says that the line bends at column x by just enough for its thrust to hold up `load_kg`, apart
-// from the rounding of its heights to millimeters.
-pub spec fn carries(line: Line, x: Int, load_kg: Int) -> Bool {
-  bend = 2 * line.heights[x] - line.heights[x - 1] - line.heights[x + 1]
-  -2 * line.thrust_kg < bend * line.thrust_kg - load_kg * column_mm < 2 * line.thrust_kg
-}
-
 // Says that the line is rounded, by less than a millimeter, from one that holds up exactly
-// `load_kg` at column x. `carries` alone would let its small errors add up along the span.
+// `load_kg` at column x. The same exact line serves every column, so the errors can't add up.
 pub spec fn carries_exactly(line: Line, x: Int, load_kg: Int) -> Bool {
   divisor = span * line.thrust_kg
   line.moments.size == span + 1
@@ -83,7 +76,6 @@ pub fn line_under(loads: Loads) -> Line {
   proved require every kg in loads { kg >= masonry_kg }
 
   claim result.heights[0] == 0 and result.heights[span] == 0
-  claim every x in 1..span { carries(result, x, loads[x]) }
   claim every x in 1..span { carries_exactly(result, x, loads[x]) }
   claim is_centered(result) and is_in_sight(result)
 

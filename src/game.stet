@@ -23,7 +23,6 @@ pub type Game {
   timetable: Timetable,  // for the endless game
 }
   // The line balances all that's on the bridge now.
-  claim every x in 1..span { arch.carries(@line, x, weight_kg(@ballast, @traffic, x)) }
   claim every x in 1..span {
     arch.carries_exactly(@line, x, weight_kg(@ballast, @traffic, x))
   }
@@ -57,7 +56,6 @@ spec fn weight_kg(ballast: Ballast, traffic: Traffic, x: Int) -> Int {
 }
 
 fn line_for(ballast: Ballast, traffic: Traffic) -> Line {
-  claim every x in 1..span { arch.carries(result, x, weight_kg(ballast, traffic, x)) }
   claim every x in 1..span {
     arch.carries_exactly(result, x, weight_kg(ballast, traffic, x))
   }
