@@ -437,6 +437,22 @@ test "a day is won as the last wagon gets across, and Enter sets up the next" {
   expect rig.press("0").contains("Best: 0 t")
 }
 
+// In ticks.
+type Reaction = Int where 0 <= it <= 20
+
+test "README.md's example wins day 3, even if each key comes up to a second late" (
+  late: [Reaction; 5],
+) {
+  var rig = Rig.new(), presses: List<(Duration, Str)> = [(0s, "3\r")], time = 0s
+  for i, key in ["x", "z", "x", "z", "x"] {
+    time += 50ms * late[i] + if key == "z" { 6s } else { 0s }
+    presses.push((time, key))
+  }
+
+  shown = rig.play(presses + [(time + 22_500ms, "")])
+  expect shown.contains("Every wagon is across. You won the day in ")
+}
+
 test "a day isn't won until the line is inside" {
   var rig = Rig.new()
   shown = rig.play(day_3 + [(34s, overload), (34_500ms, "")])
