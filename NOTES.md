@@ -37,7 +37,8 @@ They hold in the endless game and on market days alike, within the limits that R
 - If the computer stalls or the program is suspended, the game loses that time and doesn't catch up.
 - Play waits while the terminal is over half a second behind, and until it has shown a new warning. A
   redraw for a resize, or for Ctrl-L outside play, counts toward being behind. After a wait of under
-  two seconds, play goes on by itself, and is still hurried if it was.
+  two seconds, play goes on by itself, and is still hurried if it was. Any tick ends a wait, even one
+  that changes nothing on the screen.
 - Enter at the pause for the terminal, Ctrl-Z, such a redraw and a terminal's first answer each make up
   for lost answers, but only once the terminal has answered again. No time runs in that wait, which
   becomes a pause like any other.

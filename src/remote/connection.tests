@@ -26,6 +26,7 @@ pub data Remote {
   typing: Typing? = none,
   answers_to_lose: Size = 0,
   is_silent: Bool = false,  // it shows the output, but all of its answers are lost
+  last_answer: MonotonicTime? = none,
 }
 
 // Keys that the player presses in turn, without stopping.
@@ -80,7 +81,11 @@ pub fn Remote.watch(edit self, time: Duration) {
       answers = @pane.push(packet.bytes).count(answer)
       lost = min(answers, @answers_to_lose)
       @answers_to_lose -= lost
-      if not @is_silent { @program.type_text(answer.repeat(answers - lost)) }
+      if answers > lost and not @is_silent {
+        @program.type_text(answer.repeat(answers - lost))
+        @last_answer = Clock.monotonic()
+      }
+
       @screen = @pane.frame(0).text()
       _ = @in_flight.pop_front()
     }

@@ -1,7 +1,7 @@
 // Play pauses once it has waited two seconds for the terminal, and one Enter then carries on,
 // whatever answers were lost.
 import extra/tui
-import server/scenarios { HostProcess }
+import server/scenarios
 import ../helpers { overload }
 import ../main
 import ./connection { Remote, question, stalled, step }
@@ -15,12 +15,22 @@ type Presses = Int where 0 <= it <= 12
 // Sees the output as soon as it's written, whatever the connection does with it.
 type Onlooker { pane: tui.Pane, seen: Size = 0, screen: Text = "", changed: MonotonicTime }
 
+// A tick ends a wait even if it changes nothing on the screen. Over a round trip of under half a
+// second, an answer can let one through for that long after the screen last changed.
+fn Onlooker.last_chance_to_tick(self, player: Remote) -> MonotonicTime {
+  answered = player.last_answer else return @changed
+  if player.latency < 500ms and 0s < answered - @changed <= 500ms { answered } else { @changed }
+}
+
 // Checks that play stands still for two seconds before it pauses, and no longer. The last three
 // ticks before that may have changed nothing on the screen.
-fn Onlooker.check(edit self, program: HostProcess) {
+fn Onlooker.check(edit self, player: Remote) {
   still = Clock.monotonic() - @changed
-  if @screen.contains("p pause") { expect still <= 2s + 150ms + step }
-  output = program.terminal_output()
+  if @screen.contains("p pause") {
+    expect Clock.monotonic() - @last_chance_to_tick(player) <= 2s + 150ms + step
+  }
+
+  output = player.program.terminal_output()
   if output[@seen..].replace(question, "").is_empty() { return }  // A roll call draws nothing.
 
   _ = @pane.push(output.bytes[@seen..])
@@ -28,6 +38,49 @@ fn Onlooker.check(edit self, program: HostProcess) {
   @screen = @pane.frame(0).text()
   @changed = Clock.monotonic()
   if @screen.contains(stalled) { expect still >= 2s }
+}
+
+// Overloads the arch, and checks each pause until it falls. After these events, one Enter has to
+// do.
+fn check_pauses(latency: Latency, history: AnswerEvents) {
+  var player = Remote.new(step * latency)
+  var onlooker = Onlooker { pane: tui.Pane.new(80, 24, 0), changed: Clock.monotonic() }
+  player.program.type_text("\r{overload}")
+  for (after, event) in history {
+    for _ in 0..after {
+      player.watch(step)
+      onlooker.check(player)
+    }
+
+    match event {
+      // The onlooker has to see each step of a freeze.
+      :freeze(length) => for _ in 0..length {
+        player.freeze(step)
+        onlooker.check(player)
+      }
+      :enter => if onlooker.screen.contains(stalled) {
+        undergo(edit player, event)
+        player.watch(step)
+        onlooker.check(player)
+      }
+      else => undergo(edit player, event)
+    }
+  }
+
+  var has_pressed = false
+  deadline = Clock.monotonic() + 30s
+  while not onlooker.screen.contains("The arch has fallen") {
+    expect Clock.monotonic() < deadline
+    if onlooker.screen.contains(stalled) {
+      expect not has_pressed
+      has_pressed = true
+      player.answers_to_lose = 0
+      player.program.type_text("\r")
+    }
+
+    player.watch(step)
+    onlooker.check(player)
+  }
 }
 
 test "play goes on by itself after a short freeze, or over a slow connection" with scenarios {
@@ -224,46 +277,12 @@ test "whatever befalls the answers, play pauses after two seconds, and one Enter
   history: AnswerEvents,
 ) with scenarios {
   set_time_limit(120s)
-  scenarios.run(main.main, autostart: false, () => {
-    var player = Remote.new(step * latency)
-    var onlooker = Onlooker { pane: tui.Pane.new(80, 24, 0), changed: Clock.monotonic() }
-    player.program.type_text("\r{overload}")
-    for (after, event) in history {
-      for _ in 0..after {
-        player.watch(step)
-        onlooker.check(player.program)
-      }
+  scenarios.run(main.main, autostart: false, () => { check_pauses(latency, history) })
+}
 
-      match event {
-        // The onlooker has to see each step of a freeze.
-        :freeze(length) => for _ in 0..length {
-          player.freeze(step)
-          onlooker.check(player.program)
-        }
-        :enter => if onlooker.screen.contains(stalled) {
-          undergo(edit player, event)
-          player.watch(step)
-          onlooker.check(player.program)
-        }
-        else => undergo(edit player, event)
-      }
-    }
-
-    var has_pressed = false
-    deadline = Clock.monotonic() + 30s
-    while not onlooker.screen.contains("The arch has fallen") {
-      expect Clock.monotonic() < deadline
-      if onlooker.screen.contains(stalled) {
-        expect not has_pressed
-        has_pressed = true
-        player.answers_to_lose = 0
-        player.program.type_text("\r")
-      }
-
-      player.watch(step)
-      onlooker.check(player.program)
-    }
-  })
+test "play pauses two seconds after its last tick, even if a lost answer has spread the ticks out"
+    with scenarios {
+  scenarios.run(main.main, autostart: false, () => check_pauses(44, [(0, :lose_answer)]))
 }
 
 test "once the terminal answers again, one Enter carries on, however many came before" (
